@@ -1,0 +1,35 @@
+// Draws a member's first days, with W for work and K for a kelly day.
+fn first_days(pattern: Pattern, days: Size) -> Text {
+  var drawing = ""
+  for shift in 0..days {
+    drawing.add(match pattern.duty(shift) {
+      :working => "W"
+      :kelly_day => "K"
+      :off => "."
+    })
+  }
+
+  drawing
+}
+
+test "a group's first kelly day is that shift of its platoon" {
+  expect first_days(Pattern { platoon: :a, group: 1, spacing: 9 }, 30)
+    == "K..W..W..W..W..W..W..W..W..K.."
+  expect first_days(Pattern { platoon: :b, group: 9, spacing: 9 }, 30)
+    == ".W..W..W..W..W..W..W..W..K..W."
+  expect first_days(Pattern { platoon: :c, group: 2, spacing: 4 }, 30)
+    == "..W..K..W..W..W..K..W..W..W..K"
+}
+
+test "at a spacing of 9, every period has 192 hours" (
+  platoon: Platoon,
+  group: Group,
+  period: Period,
+) {
+  expect Pattern { platoon, group, spacing: 9 }.hours(period) == 192
+}
+
+test "at a closer spacing, some periods have two kelly days" {
+  pattern = Pattern { platoon: :a, group: 1, spacing: 7 }
+  expect [0, 1, 2, 3, 4].map(period => pattern.hours(period)) == [168, 192, 192, 168, 192]
+}
