@@ -1,0 +1,52 @@
+const header = "name,platoon,kelly_group\n"
+
+fn refusal(text: Str, spacing: Spacing = 9) -> Text {
+  _ = parse(text, spacing) catch e { return e.message() }
+  "accepted"
+}
+
+test "members keep the roster's order" {
+  expect parse("{header}Zoë Ruiz,C,7\n\"Ng, Al\",A,1\n", 7) == [
+    Member { name: "Zoë Ruiz", pattern: Pattern { platoon: :c, group: 7, spacing: 7 } },
+    Member { name: "Ng, Al", pattern: Pattern { platoon: :a, group: 1, spacing: 7 } },
+  ]
+}
+
+test "a spreadsheet's export is read as it is" {
+  export = "\u{feff}Rank, Kelly Group ,Name,PLATOON\r\n,,,\r\nCaptain, 3 , Ann  Lee , b \r\n"
+  expect parse(export, 9)
+    == [Member { name: "Ann Lee", pattern: Pattern { platoon: :b, group: 3, spacing: 9 } }]
+}
+
+test "a roster needs its columns and a member" {
+  expect refusal("") == "line 1: the header has no name column"
+  expect refusal("name,platoon\nAnn,A\n") == "line 1: the header has no kelly_group column"
+  expect refusal(header) == "line 1: the header has no members below it"
+}
+
+test "a bad row is refused with its line" {
+  expect refusal("{header}Ann,A,1\n\n ,A,2\n") == "line 4: the name is blank"
+  expect refusal("{header}Ann\u{1b}[2J,A,1\n") == "line 2: the name has a control character in it"
+  expect refusal("{header}Ann,D,1\n") == "line 2: the platoon must be A, B or C"
+  expect refusal("{header}\"Ann,A,1\n") == "line 2: a quote isn't closed"
+  expect parse("{header}Ann,A\n", 9) fails Invalid { line: 2, problem: :not_csv(:wrong_cell_count) }
+}
+
+test "a kelly group has to fit the spacing" {
+  group = each("", "x", "0", "-1", "8", "1.5", "99999999999999999999")
+  expect refusal("{header}Ann,A,{group}\n", 7)
+    == "line 2: the kelly group must be from 1 to 7, which is the spacing"
+}
+
+test "nobody is listed twice, however the name is typed" {
+  again = each("José Lee", "JOSÉ LEE", " José\u{a0} Lee", "Jose\u{301} Lee")
+  expect refusal("{header}José Lee,A,1\nBo,A,2\n{again},B,1\n")
+    == "line 4: this name is already on line 2"
+}
+
+test "a damaged roster is refused, or still fits the spacing" (at: u8, insert: Text) {
+  text = "{header}Ann,A,1\n\"Ng, Al\",B,5\n"
+  cut = Int(at) % text.size
+  members = parse("{text[..cut]}{insert}{text[cut..]}", 5) catch _ { return }
+  expect members.all(member => member.pattern.spacing == 5 and not member.name.is_blank())
+}
