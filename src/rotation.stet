@@ -7,8 +7,8 @@ pub const platoon_count = 3
 
 // Work periods follow one another from the first shift, and the first is number 0. Both ranges
 // reach beyond the last date that there is, in the year 9999.
-pub type Shift = Int where 0 <= it <= 30_000_000
-pub type Period = Int where 0 <= it <= 1_000_000
+pub type Shift = Int where 0 <= it < 27_000_000
+pub type Period = Int where 0 <= it < 1_000_000
 
 // The distance from one of a member's kelly days to the next, in their platoon's shifts. A period
 // has 9 of those, which is 216 hours, so at a wider spacing some period would go over the cap. At a
@@ -52,6 +52,11 @@ pub fn Pattern.duty(self, shift: Shift) -> Duty {
 
 pub fn period_start(period: Period) -> Shift { period * period_days }
 
+// Returns the period's last shift.
+pub fn period_end(period: Period) -> Shift { period_start(period) + period_days - 1 }
+
+pub fn period_of(shift: Shift) -> Period { shift / period_days }
+
 pub fn Pattern.hours(self, period: Period) -> Int {
   claim result == 24 * @shifts_worked(27 * period, 27 * period + 27)
   claim result <= 204
@@ -78,7 +83,7 @@ spec fn Pattern.shifts_worked(self, from: Int, to: Int) -> Int {
 
 // The cap holds wherever the department starts its work periods.
 pub proof fn any_27_days_keep_the_cap(pattern: Pattern, start: Shift) {
-  require Shift.of(start + 27) is not none
+  require Shift.of(start + 26) is not none
 
   claim 24 * pattern.shifts_worked(start, start + 27) <= 204
 
