@@ -52,6 +52,12 @@ pub fn Schedule.new(members: [Member], spacing: Spacing) -> Schedule {
   Schedule { members, spacing }
 }
 
+// Returns the platoon's members by kelly group, and within a group in the roster's order.
+pub fn Schedule.members_of(self, platoon: Platoon) -> List<Member> {
+  in_platoon = @members.filter(member => member.pattern.platoon == platoon)
+  in_platoon.sorted_by(member => member.pattern.group)
+}
+
 pub fn members_off(members: [Member], shift: Shift) -> Size {
   claim result == count_off(members, shift)
 

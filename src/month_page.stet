@@ -1,0 +1,62 @@
+// The calendar's page for one month.
+import ./layout
+import ./rotation { Duty, Platoon, Shift }
+import ./schedule { Schedule }
+import ./year { Month, Year }
+
+pub fn render(plan: Schedule, dates: Year, month: Month) -> Text {
+  var page = layout.heading(layout.format_date("%B %Y", month.name.first_day()))
+  for period in month.periods {
+    page.add("Work period {layout.period_name(period)}: {layout.period_dates(dates, period)}\n")
+  }
+
+  for platoon in Platoon.all { page.add(platoon_table(plan, dates, month, platoon)) }
+  page
+}
+
+// Has a row for each member, and a column for each of the platoon's shifts. A platoon can have no
+// shift when the calendar has only a day or two of the month.
+fn platoon_table(plan: Schedule, dates: Year, month: Month, platoon: Platoon) -> Text {
+  members = plan.members_of(platoon)
+  shifts = month.shifts.filter(shift => rotation.platoon_on(shift) == platoon)
+  if members.is_empty() or shifts.is_empty() { return "" }
+
+  no_hours: List<Text> = List.filled(month.periods.size, "")
+  weekdays = day_cells(shifts, shift => layout.format_date("%a", dates.date(shift))[..2])
+  days = day_cells(shifts, shift => "{dates.date(shift).day}")
+  var rows: List<List<Text>> = [
+    row("", "", no_hours, weekdays),
+    row("Platoon {platoon.letter}", "Group", month.periods.map(layout.period_name), days),
+  ]
+
+  for member in members {
+    hours = month.periods.map(period => "{member.pattern.hours(period)}")
+    duties = day_cells(shifts, shift => mark(member.pattern.duty(shift)))
+    rows.push(row(member.name, "{member.pattern.group}", hours, duties))
+  }
+
+  counts = day_cells(shifts, shift => "{schedule.members_off(plan.members, shift)}")
+  rows.push(row("Off on kelly", "", no_hours, counts))
+  "\n{layout.figures_table(rows)}"
+}
+
+fn row(name: Text, group: Text, hours: [Text], days: [Text]) -> List<Text> {
+  [name, group] + hours + days
+}
+
+// Makes a cell for each shift, with a bar before each work period's shifts.
+fn day_cells(shifts: [Shift], cell: fn(Shift) -> Text) -> List<Text> {
+  var cells = List<Text>()
+  for in_period in shifts.chunks_by(rotation.period_of) {
+    cells.push("|")
+    cells.append(in_period.map(cell))
+  }
+
+  cells
+}
+
+table mark(duty: Duty) -> Str {
+  :working   => "24"
+  :kelly_day => "K"
+  :off       => ""
+}
