@@ -12,6 +12,13 @@ pub data GroupSize { platoon: Platoon, group: Group, size: Size }
 // The failure for a roster whose largest and smallest kelly groups differ by more than one member.
 pub data Uneven { largest: GroupSize, smallest: GroupSize }
 
+pub fn Uneven.message(self) -> Text {
+  sizes = "{@largest.text()}, but {@smallest.text()}"
+  "kelly groups may differ in size by one at most: {sizes}"
+}
+
+fn GroupSize.text(self) -> Text { "platoon {@platoon.letter}'s group {@group} has {@size}" }
+
 // Every shift has the same number of members off on kelly days, give or take one.
 spec fn is_even(members: [Member]) -> Bool {
   every one: Shift, other: Shift { count_off(members, one) <= count_off(members, other) + 1 }
@@ -51,6 +58,8 @@ pub fn Schedule.new(members: [Member], spacing: Spacing) -> Schedule {
 
   Schedule { members, spacing }
 }
+
+pub fn Schedule.spacing_days(self) -> Int { rotation.platoon_count * @spacing }
 
 // Returns the platoon's members by kelly group, and within a group in the roster's order.
 pub fn Schedule.members_of(self, platoon: Platoon) -> List<Member> {

@@ -1,0 +1,25 @@
+// Puts the calendar's pages in order.
+import ./month_page
+import ./schedule { Schedule }
+import ./year { Year }
+
+// Passes `add` one page at a time, so that a pager can show the first at once.
+pub fn write<E>(plan: Schedule, dates: Year, add: fn([u8]) fails E) {
+  add(introduction(plan, dates))
+  for month in dates.months() { add(month_page.render(plan, dates, month)) }
+}
+
+fn introduction(plan: Schedule, dates: Year) -> Text {
+  shifts = dates.shifts()
+  """
+    Platoon calendar, {dates.date(shifts[0])} to {dates.date(shifts[shifts.size - 1])}
+
+    24 hours on and 48 off, from platoon A's first shift on {dates.first_shift}.
+    Each member has a kelly day every {plan.spacing} shifts ({plan.spacing_days()} days).
+    Nobody works more than 204 hours in a 27-day work period.
+
+    Under P1, P2 and so on are a member's hours in that whole work period.
+    Under a date, 24 is a shift worked and K is a kelly day. A bar divides periods.
+
+    """
+}

@@ -1,0 +1,62 @@
+// These tests run the real main on a simulated machine.
+import server/scenarios { CommandResult, run_command }
+
+const header = "name,platoon,kelly_group\n"
+
+fn with_roster(text: Str, scene: fn()) {
+  scenarios.run(main, autostart: false, files: [("roster.csv", text)], scene)
+}
+
+fn run_kelly(options: Str = "") -> CommandResult {
+  run_command("roster.csv --first-shift 2027-01-01 {options}".trim())
+}
+
+fn refusal(exit_code: u8, message: Str) -> CommandResult {
+  CommandResult { exit_code, stderr: "kelly: {message}\n" }
+}
+
+test "with no terminal, the calendar goes to standard output" with scenarios {
+  with_roster("{header}Ann Lee,B,2\n", () => {
+    run = run_kelly()
+    expect run.exit_code == 0 and run.stderr == ""
+    expect run.stdout.starts_with("Platoon calendar, 2027-01-01 to 2028-01-13\n")
+    expect run.stdout.contains("a kelly day every 9 shifts (27 days)")
+    expect run.stdout.contains("\nAnn Lee          2 192 192 | 24  K 24 24 24 24 24 24 24 | 24\n")
+  })
+}
+
+test "a later year carries the rotation on" with scenarios {
+  with_roster("{header}Ann Lee,B,2\n", () => {
+    this_year = run_kelly("--spacing 8").stdout
+    next_year = run_kelly("--spacing 8 --from 2027-12-01").stdout
+    december = this_year.cut_text("December 2027").1?.cut_text("January 2028").0
+    expect december is some(page) and page.contains("K") and next_year.contains(page)
+    expect next_year.contains("November 2028")
+  })
+}
+
+test "a roster that can't be used shows no calendar" with scenarios {
+  with_roster("{header}Ann,B,2\nBo,B,2\nCy,C,8\n", () => {
+    expect run_kelly("--spacing 7")
+      == refusal(1, "line 4: the kelly group must be from 1 to 7, which is the spacing")
+    expect run_kelly() == refusal(
+      1,
+      "kelly groups may differ in size by one at most: "
+        + "platoon B's group 2 has 2, but platoon A's group 1 has 0",
+    )
+  })
+}
+
+test "a wrong command line exits with 2" with scenarios {
+  with_roster("{header}Ann,A,1\n", () => {
+    expect run_kelly("--spacing {each(1, 10)}")
+      == refusal(2, "--spacing must be 2 to 9 (see --help)")
+    expect run_kelly("--from 2026-12-31")
+      == refusal(2, "the calendar can't begin before the first shift (see --help)")
+    expect run_kelly("--from 9999-01-02")
+      == refusal(2, "the calendar would run past the year 9999 (see --help)")
+    expect run_command("roster.csv") == refusal(2, "--first-shift is needed (see --help)")
+    expect run_command("gone.csv --first-shift 2027-01-01")
+      == refusal(2, "\"gone.csv\": no such file or folder")
+  })
+}
