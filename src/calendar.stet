@@ -1,5 +1,7 @@
 // Puts the calendar's pages in order.
+import ./member_page
 import ./month_page
+import ./rotation { Platoon }
 import ./schedule { Schedule }
 import ./year { Year }
 
@@ -7,6 +9,10 @@ import ./year { Year }
 pub fn write<E>(plan: Schedule, dates: Year, add: fn([u8]) fails E) {
   add(introduction(plan, dates))
   for month in dates.months() { add(month_page.render(plan, dates, month)) }
+
+  members = Platoon.all.flat_map(platoon => plan.members_of(platoon))
+  add(member_page.summary(members, dates))
+  for member in members { add(member_page.render(member, dates)) }
 }
 
 fn introduction(plan: Schedule, dates: Year) -> Text {
