@@ -24,6 +24,7 @@ fn introduction(plan: Schedule, dates: Year) -> Text {
     Each member has a kelly day every {plan.spacing} shifts ({plan.spacing_days()} days).
     Nobody works more than 204 hours in a 27-day work period.
 
+    In a month's grid, B4 means that platoon B is on and its kelly group 4 is off.
     Under P1, P2 and so on are a member's hours in that whole work period.
     Under a date, 24 is a shift worked and K is a kelly day. A bar divides periods.
 

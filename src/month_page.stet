@@ -1,4 +1,5 @@
 // The calendar's page for one month.
+import unicode
 import ./layout
 import ./rotation { Duty, Platoon, Shift }
 import ./schedule { Schedule }
@@ -10,8 +11,23 @@ pub fn render(plan: Schedule, dates: Year, month: Month) -> Text {
     page.add("Work period {layout.period_name(period)}: {layout.period_dates(dates, period)}\n")
   }
 
+  page.add(wall_calendar(plan, dates, month))
   for platoon in Platoon.all { page.add(platoon_table(plan, dates, month, platoon)) }
   page
+}
+
+// Has a row for each week, and gives each day's platoon and the kelly group that's off.
+fn wall_calendar(plan: Schedule, dates: Year, month: Month) -> Text {
+  days_since_sunday = dates.date(month.shifts[0]).weekday() % 7
+  var cells: List<Text> = List.filled(days_since_sunday, "")
+  for shift in month.shifts {
+    crew = "{rotation.platoon_on(shift).letter}{rotation.group_off(shift, plan.spacing)}"
+    cells.push("{dates.date(shift).day} {crew}".pad_start(6))
+  }
+
+  var rows: List<List<Text>> = [["Sun", "Mon", "Tue", "Wed", "Thu", "Fri", "Sat"]]
+  for week in cells.chunks(7) { rows.push(week) }
+  "\n{unicode.format_table(rows, [unicode.Align.right; 7])}"
 }
 
 // Has a row for each member, and a column for each of the platoon's shifts. A platoon can have no

@@ -17,6 +17,14 @@ test "a month has each member's hours, shifts and kelly days" {
     Work period P1: 2027-01-01 to 2027-01-27
     Work period P2: 2027-01-28 to 2027-02-23
 
+       Sun     Mon     Tue     Wed     Thu     Fri     Sat
+                                              1 A1    2 B1
+      3 C1    4 A2    5 B2    6 C2    7 A3    8 B3    9 C3
+     10 A4   11 B4   12 C4   13 A5   14 B5   15 C5   16 A6
+     17 B6   18 C6   19 A7   20 B7   21 C7   22 A1   23 B1
+     24 C1   25 A2   26 B2   27 C2   28 A3   29 B3   30 C3
+     31 A4
+
                                | Fr Mo Th Su We Sa Tu Fr Mo | Th Su
     Platoon A    Group  P1  P2 |  1  4  7 10 13 16 19 22 25 | 28 31
     Ann Lee          1 168 192 |  K 24 24 24 24 24 24  K 24 | 24 24
@@ -34,4 +42,8 @@ test "a month has each member's hours, shifts and kelly days" {
 test "a platoon with no shift in a short month is left out" {
   page = first_page("2027-01-30")
   expect page.contains("Platoon A") and not page.contains("Platoon C")
+}
+
+test "a month that begins on a Sunday has no blank week" {
+  expect first_page("2027-01-31").contains("Sat\n 31 A1\n")
 }
