@@ -58,7 +58,7 @@ fn read_members(text: Str, spacing: Spacing) -> List<Member> {
     member = row.member(spacing) catch problem { fail Invalid { line, problem } }
 
     // Someone who's listed twice could work two platoons' shifts, far over the cap.
-    first_line = line_of_name.get_or_insert(unicode.name_key(member.name), line)
+    first_line = line_of_name.get_or_insert(name_key(member.name), line)
     if first_line != line { fail Invalid { line, problem: :repeated_name(first_line) } }
     members.push(member)
   }
@@ -69,11 +69,22 @@ fn read_members(text: Str, spacing: Spacing) -> List<Member> {
 
 fn Row.member(self, spacing: Spacing) -> Member {
   name = unicode.words(@name).join(" ")
-  if name.is_empty() { fail Problem.blank_name }
+  if name_key(name).is_empty() { fail Problem.blank_name }
   if name.char_list().any(c => c.is_unsafe_to_print()) { fail Problem.unprintable_name }
 
   platoon = Platoon.from_name(unicode.trim(@platoon).lower_ascii()) else fail Problem.bad_platoon
   number = unicode.trim(@kelly_group).to_int() else fail Problem.bad_group(spacing)
   if not 1 <= number <= spacing { fail Problem.bad_group(spacing) }
   Member { name, pattern: Pattern { platoon, group: number, spacing } }
+}
+
+// Two names that look the same on the calendar have the same key, even if one was pasted with an
+// invisible character in it.
+fn name_key(name: Str) -> Text {
+  var visible = ""
+  for c in name.chars {
+    if not unicode.is_default_ignorable(c) { visible.push_char(c) }
+  }
+
+  unicode.name_key(unicode.words(visible).join(" "))
 }

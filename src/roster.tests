@@ -27,6 +27,7 @@ test "a roster needs its columns and a member" {
 test "a bad row is refused with its line" {
   expect refusal("{header}Ann,A,1\n\n ,A,2\n") == "line 4: the name is blank"
   expect refusal("{header}Ann\u{1b}[2J,A,1\n") == "line 2: the name has a control character in it"
+  expect refusal("{header}\u{200b},A,1\n") == "line 2: the name is blank"
   expect refusal("{header}Ann,D,1\n") == "line 2: the platoon must be A, B or C"
   expect refusal("{header}\"Ann,A,1\n") == "line 2: a quote isn't closed"
   expect parse("{header}Ann,A\n", 9) fails Invalid { line: 2, problem: :not_csv(:wrong_cell_count) }
@@ -39,7 +40,7 @@ test "a kelly group has to fit the spacing" {
 }
 
 test "nobody is listed twice, however the name is typed" {
-  again = each("José Lee", "JOSÉ LEE", " José\u{a0} Lee", "Jose\u{301} Lee")
+  again = each("José Lee", "JOSÉ LEE", " José\u{a0} Lee", "Jose\u{301} Lee", "José \u{200b} Lee")
   expect refusal("{header}José Lee,A,1\nBo,A,2\n{again},B,1\n")
     == "line 4: this name is already on line 2"
 }
