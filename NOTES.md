@@ -13,3 +13,14 @@
 4. My kelly days come at the stated spacing, and no two are closer.
 5. My hours in a period are 24 times the shifts that I work.
 6. After 24 hours on, I get at least 48 off.
+
+## Other rules
+- The calendar covers the 366 days from its start, widened to whole work periods, so that every hour in a total can be found on it. The first year has 14 periods, or 378 days.
+- Work periods are numbered from the first shift, and the numbers carry on in later years.
+- A calendar can't begin before the first shift, or run past the year 9999.
+- A roster needs at least one member. A platoon may have none, and then has no table.
+- No name may be listed twice, since that member could work two platoons' shifts. Case, spacing and invisible characters don't make a name different, so namesakes need an initial or a badge number.
+- A name can't be blank or have control characters in it. Each run of whitespace in it is shown as one space.
+- Column headings and platoon letters may be in either case, a heading may have a space for its underscore, and blank rows are skipped.
+- Only a roster's first problem is reported.
+- Members are listed by platoon, then by kelly group, and then in the roster's order. A month's grid begins its weeks on Sunday.
