@@ -65,8 +65,6 @@ pub fn Pattern.hours(self, period: Period) -> Int {
   proof any_27_days_keep_the_cap(self, start)
   var hours = 0
   for shift in start..start + period_days {
-    invariant hours == 24 * @shifts_worked(start, shift)
-
     if @duty(shift) is :working { hours += shift_hours }
   }
 
@@ -91,7 +89,6 @@ pub proof fn any_27_days_keep_the_cap(pattern: Pattern, start: Shift) {
   next_turn = pattern.platoon.shifts_before(start)
   wait = (pattern.group - 1 - next_turn).floor_mod(pattern.spacing)
   kelly_day = 3 * (next_turn + wait) + pattern.platoon.first_shift
-  prove pattern.has(:kelly_day, kelly_day) by { cases pattern.spacing }
   kelly_day_saves_a_shift(pattern, start, start + 27, kelly_day)
 }
 

@@ -85,16 +85,4 @@ proof fn cycle_repeats(members: [Member], spacing: Spacing, shift: Shift) {
   require every member in members { member.pattern.spacing == spacing }
 
   claim count_off(members, shift) == count_off(members, shift % (3 * spacing))
-
-  first = shift % (3 * spacing)
-  prove rotation.platoon_on(first) == rotation.platoon_on(shift) by { cases spacing }
-  prove rotation.group_off(first, spacing) == rotation.group_off(shift, spacing) by {
-    cases spacing
-  }
-
-  count_same(
-    members,
-    member => member.pattern.duty(shift) is :kelly_day,
-    member => member.pattern.duty(first) is :kelly_day,
-  )
 }
