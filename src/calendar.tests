@@ -1,8 +1,17 @@
 // These tests read the printed calendar back, as a firefighter would, and hold it to the rules.
 // They use none of the rotation's own arithmetic.
+import random
 import time { Date }
 import ./roster
-import ./rotation { Spacing }
+import ./rotation { Group, Spacing }
+
+const letters = ["A", "B", "C"]
+
+// A row of the roster. Platoon A is number 0.
+data Row { name: Text, platoon: Int, group: Int }
+
+// All that the scheduler gives the program.
+data Request { roster: List<Row>, spacing: Spacing, first_shift: Date, start: Date }
 
 // What the calendar says about one member. Periods are named as they're printed.
 data Reading { worked: List<Date> = [], kelly_days: List<Date> = [], hours: Map<Text, Int> = Map() }
@@ -16,6 +25,8 @@ data Printed {
 fn number(word: Str) -> Int { word.to_int() else panic("that's a number") }
 
 fn day(word: Str) -> Date { Date.parse(word) else panic("that's a date") }
+
+fn days_after(date: Date, days: Int) -> Date { date.plus_days(days) else panic("that's a date") }
 
 // Splits a table's row into the words before its first bar, and those after.
 fn split_row(line: Str) -> (List<Str>, List<Str>) {
@@ -63,72 +74,144 @@ fn read_months(text: Str) -> Printed {
   printed
 }
 
-// Fills every kelly group once, and then gives some of them a second member.
-fn even_roster(spacing: Spacing, has_second: [Bool]) -> List<(Text, Int, Int)> {
-  var members = List<(Text, Int, Int)>()
+// Gives every kelly group the smallest size, and then one more member to the groups that are listed
+// for each platoon. The seed shuffles the rows.
+fn even_roster(spacing: Spacing, smallest: Int, larger: [List<Group>], seed: Int = 0) -> List<Row> {
+  var rows = List<Row>()
   for platoon in 0..3 {
     for group in 1..=spacing {
-      size = if has_second.get(platoon * spacing + group - 1) == true { 2 } else { 1 }
-      for _ in 0..size { members.push(("member{members.size}", platoon, group)) }
+      size = smallest + Int(larger[platoon].has(group))
+      for _ in 0..size { rows.push(Row { name: "member{rows.size}", platoon, group }) }
     }
   }
 
-  members
+  var rng = random.new(seed)
+  rng.shuffle(edit rows)
+  rows
 }
 
-fn print(members: [(Text, Int, Int)], spacing: Spacing, dates: Year) -> Text {
-  rows = members.map(((name, platoon, group)) => "{name},{["A", "B", "C"][platoon]},{group}\n")
-  plan = Schedule.new(roster.parse("name,platoon,kelly_group\n{rows.join("")}", spacing), spacing)
+fn print(request: Request) -> Text {
+  rows = request.roster.map(row => "{row.name},{letters[row.platoon]},{row.group}\n")
+  members = roster.parse("name,platoon,kelly_group\n{rows.join("")}", request.spacing)
+  plan = Schedule.new(members, request.spacing)
   var output = List<u8>()
-  write(plan, dates, page => output.extend(page))
+  write(plan, Year.new(request.first_shift, request.start), page => output.extend(page))
   output.into_text() else panic("the calendar is text")
 }
 
-fn check_member(printed: Printed, reading: Reading, platoon_start: Date, spacing: Spacing) {
-  // Each of the platoon's shifts is worked or is a kelly day, and no other day is either.
-  own_shifts =
-    printed.off_counts.keys().filter(date => time.days_between(platoon_start, date) % 3 == 0)
-  expect (reading.worked + reading.kelly_days).sorted() == own_shifts.sorted()
+// Returns every day of the work periods that the calendar names.
+fn Printed.days(self) -> List<Date> {
+  @periods.values().flat_map(((first, last)) => first.through(last))
+}
 
+fn Request.platoon_on(self, date: Date) -> Int { time.days_between(@first_shift, date) % 3 }
+
+// The periods are the ones that the year touches, and are numbered from the first shift.
+fn check_periods(request: Request, printed: Printed) {
+  for name, (first, last) in printed.periods {
+    expect first == days_after(request.first_shift, 27 * (number(name[1..]) - 1))
+    expect last == days_after(first, 26)
+  }
+
+  days = printed.days()
+  expect days == days[0].through(days[days.size - 1])
+  expect days.first_items(27).has(request.start)
+  expect days.last_items(27).has(days_after(request.start, 365))
+}
+
+fn check_off_counts(request: Request, printed: Printed) {
+  var off = Map.of(printed.days(), date => (date, 0))
+  for _, reading in printed.members {
+    for date in reading.kelly_days { off.increment(date) }
+  }
+
+  expect (off.values().max() else 0) - (off.values().min() else 0) <= 1
+
+  // A platoon with no members has no table to give its count in.
+  off.retain((date, _) => request.roster.any(row => row.platoon == request.platoon_on(date)))
+  expect printed.off_counts == off
+}
+
+fn check_member(request: Request, printed: Printed, row: Row) {
+  reading = printed.members.get(row.name) else panic("every member is in the calendar")
+
+  // Each of the platoon's shifts is worked or is a kelly day, and no other day is either.
+  own_shifts = printed.days().filter(date => request.platoon_on(date) == row.platoon)
+  expect (reading.worked + reading.kelly_days).sorted() == own_shifts
+
+  days_to_kelly = time.days_between(request.first_shift, reading.kelly_days[0])
+  expect days_to_kelly / 3 % request.spacing == row.group - 1
   for at in 1..reading.kelly_days.size {
-    expect time.days_between(reading.kelly_days[at - 1], reading.kelly_days[at]) == 3 * spacing
+    expect reading.kelly_days[at] == days_after(reading.kelly_days[at - 1], 3 * request.spacing)
   }
 
   for name, (first, last) in printed.periods {
     hours = 24 * reading.worked.count(date => first <= date <= last)
-    expect time.days_between(first, last) == 26
     expect reading.hours.get(name) == hours and hours <= 204
   }
 }
 
+fn check_calendar(request: Request) {
+  text = print(request)
+  printed = read_months(text)
+  check_periods(request, printed)
+  check_off_counts(request, printed)
+
+  expect printed.members.size == request.roster.size
+  for row in request.roster { check_member(request, printed, row) }
+
+  // The summary agrees with the months.
+  lines = text.lines()
+  for name, reading in printed.members {
+    summary_row = "{name} {reading.hours.values().map(hours => "{hours}").join(" ")}"
+    row = lines.last_where(line => line.starts_with("{name} ")) else panic("it has a row")
+    expect row.words().list().join(" ") == summary_row
+  }
+}
+
+type SmallestGroup = Int where 0 <= it <= 3
+
 test "the printed calendar keeps every rule" (
   spacing: Spacing,
-  has_second: [Bool; 27],
+  smallest: SmallestGroup,
+  larger: [List<Group>; 3],
+  seed: Int,
   first_day: u16,
   days_later: u16,
 ) {
   first_shift = Date.from_day_number(Int(first_day))
-  start = Date.from_day_number(Int(first_day) + days_later)
-  members = even_roster(spacing, has_second)
-  text = print(members, spacing, Year.new(first_shift, start))
-  printed = read_months(text)
-
-  expect printed.off_counts.size == 27 * printed.periods.size and printed.off_counts.has(start)
-  for date, count in printed.off_counts {
-    expect count == printed.members.count((_, reading) => reading.kelly_days.has(date))
-    expect count == 1 or count == 2
+  start = days_after(first_shift, days_later)
+  rows = even_roster(spacing, smallest, larger, seed)
+  request = Request { roster: rows, spacing, first_shift, start }
+  if rows.is_empty() {
+    expect print(request) fails roster.Invalid { problem: :no_members, .. }
+  } else {
+    check_calendar(request)
   }
+}
 
-  for (name, platoon, group) in members {
-    reading = printed.members.get(name) else panic("every member is in the calendar")
-    platoon_start = first_shift.plus_days(platoon) else panic("that's a date")
-    check_member(printed, reading, platoon_start, spacing)
-    days_to_kelly = time.days_between(platoon_start, reading.kelly_days[0])
-    expect days_to_kelly / 3 % spacing == group - 1
+// A quick run draws only a few inputs for the test above, so these cases are written out.
+fn later_year(rows: [Row], spacing: Spacing) -> Request {
+  Request { roster: rows, spacing, first_shift: day("2027-01-01"), start: day("2031-05-05") }
+}
 
-    // The summary agrees with the months.
-    summary_row = "{name} {reading.hours.values().map(hours => "{hours}").join(" ")}"
-    row = text.lines().last_where(line => line.starts_with("{name} ")) else panic("it has a row")
-    expect row.words().list().join(" ") == summary_row
-  }
+test "at every spacing, a later year with empty groups keeps the rules" {
+  spacing = Spacing(each(2..=9))
+  check_calendar(later_year(even_roster(spacing, 0, [[1], [2, 5, 8], [1, 2, spacing]]), spacing))
+}
+
+test "a calendar with one or two empty platoons keeps the rules" {
+  staffed = each("A", "B", "C", "AB", "AC", "BC")
+  rows = even_roster(4, 1, [[], [], []]).filter(row => staffed.contains(letters[row.platoon]))
+  check_calendar(later_year(rows, 4))
+}
+
+test "a calendar with ten or eleven in each group keeps the rules" {
+  check_calendar(later_year(even_roster(4, 10, [[], [2], [1, 2, 3, 4]]), 4))
+}
+
+test "the first and last years that there are keep the rules" {
+  rows = even_roster(8, 0, [[1], [8], [3]])
+  start = day(each("0000-01-01", "9998-12-01"))
+  check_calendar(Request { roster: rows, spacing: 8, first_shift: day("0000-01-01"), start })
 }
