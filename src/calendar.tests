@@ -6,6 +6,7 @@ import ./roster
 import ./rotation { Group, Spacing }
 
 const letters = ["A", "B", "C"]
+const weekday_names = ["Mon", "Tue", "Wed", "Thu", "Fri", "Sat", "Sun"]
 
 // A row of the roster. Platoon A is number 0.
 data Row { name: Text, platoon: Int, group: Int }
@@ -20,6 +21,7 @@ data Printed {
   members: Map<Text, Reading> = Map(),
   periods: Map<Text, (Date, Date)> = Map(),
   off_counts: Map<Date, Int> = Map(),
+  grid: List<(Date, Text)> = [],  // Each day, with its platoon and kelly group, such as B4.
 }
 
 fn number(word: Str) -> Int { word.to_int() else panic("that's a number") }
@@ -28,15 +30,36 @@ fn day(word: Str) -> Date { Date.parse(word) else panic("that's a date") }
 
 fn days_after(date: Date, days: Int) -> Date { date.plus_days(days) else panic("that's a date") }
 
+fn weekday_name(date: Date) -> Str { weekday_names[date.weekday() - 1] }
+
 // Splits a table's row into the words before its first bar, and those after.
 fn split_row(line: Str) -> (List<Str>, List<Str>) {
   (left, right) = line.cut('|')
   (left.words().list(), (right else "").words().filter(word => word != "|"))
 }
 
+// Reads a row of a month's grid. Each cell ends where the heading of its weekday does.
+fn read_week(line: Str, headings: Str, year: Int, month: Int) -> List<(Date, Text)> {
+  var week = List<(Date, Text)>(), cell_start = 0
+  for weekday in headings.words() {
+    cell_end = min(headings.cut_text(weekday).0.size + weekday.size, line.size)
+    cell = line[cell_start..cell_end].trim()
+    cell_start = cell_end
+    if cell.is_empty() { continue }
+
+    (digits, some(crew)) = cell.cut(' ') else panic("a cell has a day and a crew")
+    date = Date.of(year, month, number(digits)) else panic("that's a date")
+    expect weekday_name(date) == weekday
+    week.push((date, crew))
+  }
+
+  expect cell_start == line.size
+  week
+}
+
 fn read_months(text: Str) -> Printed {
   var printed = Printed {}, year = 0, month = 0
-  var period_columns = List<Text>(), date_columns = List<Date>()
+  var grid_headings = "", period_columns = List<Text>(), date_columns = List<Date>()
   for line in text.lines() {
     (words, cells) = split_row(line)
     match words {
@@ -46,6 +69,11 @@ fn read_months(text: Str) -> Printed {
       }
       ["Work", "period", name, first, "to", last] => {
         printed.periods[name.trim_suffix(":")] = (day(first), day(last))
+      }
+      ["Sun", "Mon", "Tue", "Wed", "Thu", "Fri", "Sat"] => grid_headings = line
+      [] => grid_headings = ""  // A blank line ends the grid.
+      _ if not grid_headings.is_empty() => {
+        printed.grid.append(read_week(line, grid_headings, year, month))
       }
       ["Platoon", _, "Group", ..] => {
         period_columns = words[3..].map(word => "{word}")
@@ -132,6 +160,25 @@ fn check_off_counts(request: Request, printed: Printed) {
   expect printed.off_counts == off
 }
 
+// Walks from the first shift a day at a time, as the platoons and then the groups take turns.
+fn check_grid(request: Request, printed: Printed) {
+  days = printed.days()
+  expect printed.grid.map(cell => cell.0) == days
+
+  var platoon = 0, group = 1
+  days_before = time.days_between(request.first_shift, days[0])
+  for at in -days_before..days.size {
+    if at >= 0 {
+      expect printed.grid[at] == (days[at], "{letters[platoon]}{group}")
+    }
+
+    platoon = (platoon + 1) % 3
+    if platoon == 0 {
+      group = if group == request.spacing { 1 } else { group + 1 }
+    }
+  }
+}
+
 fn check_member(request: Request, printed: Printed, row: Row) {
   reading = printed.members.get(row.name) else panic("every member is in the calendar")
 
@@ -145,6 +192,10 @@ fn check_member(request: Request, printed: Printed, row: Row) {
     expect reading.kelly_days[at] == days_after(reading.kelly_days[at - 1], 3 * request.spacing)
   }
 
+  // The grid names this member's group on their kelly days, and on no others.
+  crew = "{letters[row.platoon]}{row.group}"
+  expect printed.grid.filter(cell => cell.1 == crew).map(cell => cell.0) == reading.kelly_days
+
   for name, (first, last) in printed.periods {
     hours = 24 * reading.worked.count(date => first <= date <= last)
     expect reading.hours.get(name) == hours and hours <= 204
@@ -155,6 +206,7 @@ fn check_calendar(request: Request) {
   text = print(request)
   printed = read_months(text)
   check_periods(request, printed)
+  check_grid(request, printed)
   check_off_counts(request, printed)
 
   expect printed.members.size == request.roster.size
