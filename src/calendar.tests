@@ -32,6 +32,10 @@ fn days_after(date: Date, days: Int) -> Date { date.plus_days(days) else panic("
 
 fn weekday_name(date: Date) -> Str { weekday_names[date.weekday() - 1] }
 
+fn short_date(date: Date) -> Text {
+  "{weekday_name(date)} {time.month_names[date.month - 1][..3]} {date.day}"
+}
+
 // Splits a table's row into the words before its first bar, and those after.
 fn split_row(line: Str) -> (List<Str>, List<Str>) {
   (left, right) = line.cut('|')
@@ -63,7 +67,6 @@ fn read_months(text: Str) -> Printed {
   for line in text.lines() {
     (words, cells) = split_row(line)
     match words {
-      ["Member", "by", "member"] => break
       [name, digits] if time.month_names.find(name) is some(index) => {
         (year, month) = (number(digits), index + 1)
       }
@@ -127,6 +130,10 @@ fn print(request: Request) -> Text {
   output.into_text() else panic("the calendar is text")
 }
 
+fn Printed.reading(self, row: Row) -> read Reading {
+  @members.get(row.name) else panic("every member is in the calendar")
+}
+
 // Returns every day of the work periods that the calendar names.
 fn Printed.days(self) -> List<Date> {
   @periods.values().flat_map(((first, last)) => first.through(last))
@@ -180,7 +187,7 @@ fn check_grid(request: Request, printed: Printed) {
 }
 
 fn check_member(request: Request, printed: Printed, row: Row) {
-  reading = printed.members.get(row.name) else panic("every member is in the calendar")
+  reading = printed.reading(row)
 
   // Each of the platoon's shifts is worked or is a kelly day, and no other day is either.
   own_shifts = printed.days().filter(date => request.platoon_on(date) == row.platoon)
@@ -202,23 +209,67 @@ fn check_member(request: Request, printed: Printed, row: Row) {
   }
 }
 
+// The calendar lists members by platoon, then by kelly group, and then in the roster's order.
+fn Request.listed(self) -> List<Row> {
+  var rows = List<Row>()
+  for platoon in 0..3 {
+    for group in 1..=@spacing {
+      rows.append(@roster.filter(row => row.platoon == platoon and row.group == group))
+    }
+  }
+
+  rows
+}
+
+// The summary that the months' tables call for.
+fn Printed.summary(self, rows: [Row]) -> List<Text> {
+  periods = @periods.keys()
+  var lines: List<Text> = ["Name {periods.join(" ")}"]
+  for row in rows {
+    hours = periods.map(period => "{@reading(row).hours.get(period) else panic("it has hours")}")
+    lines.push("{row.name} {hours.join(" ")}")
+  }
+
+  lines
+}
+
+// The page that a member could make for themselves from the months' tables.
+fn Printed.own_page(self, row: Row) -> List<Text> {
+  reading = @reading(row)
+  var lines: List<Text> = [
+    "{row.name}, platoon {letters[row.platoon]}, kelly group {row.group}",
+    "Period Dates Shifts Hours Kelly days",
+  ]
+
+  for name, (first, last) in @periods {
+    shifts = reading.worked.count(date => first <= date <= last)
+    kelly_days = reading.kelly_days.filter(date => first <= date <= last).map(short_date)
+    lines.push("{name} {first} to {last} {shifts} {24 * shifts} {kelly_days.join(", ")}")
+  }
+
+  lines
+}
+
+// The calendar ends with the summary and a page for each member, and nothing else.
+fn check_member_pages(request: Request, printed: Printed, pages: Str) {
+  listed = request.listed()
+  expected = printed.summary(listed) + listed.flat_map(row => printed.own_page(row))
+  lines = pages.lines().filter(line => not line.is_blank())
+  expect lines.size == expected.size
+  for at, line in lines { expect line.words().list().join(" ") == expected[at] }
+}
+
 fn check_calendar(request: Request) {
   text = print(request)
-  printed = read_months(text)
+  (months, pages) = text.cut_text("Member by member\n================\n")
+  printed = read_months(months)
   check_periods(request, printed)
   check_grid(request, printed)
   check_off_counts(request, printed)
 
   expect printed.members.size == request.roster.size
   for row in request.roster { check_member(request, printed, row) }
-
-  // The summary agrees with the months.
-  lines = text.lines()
-  for name, reading in printed.members {
-    summary_row = "{name} {reading.hours.values().map(hours => "{hours}").join(" ")}"
-    row = lines.last_where(line => line.starts_with("{name} ")) else panic("it has a row")
-    expect row.words().list().join(" ") == summary_row
-  }
+  check_member_pages(request, printed, pages else panic("the calendar goes member by member"))
 }
 
 type SmallestGroup = Int where 0 <= it <= 3
