@@ -1,7 +1,7 @@
 // These tests read the printed calendar back, as a firefighter would, and hold it to the rules.
 // They use none of the rotation's own arithmetic.
 import random
-import time { Date }
+import time { Date, YearMonth }
 import ./roster
 import ./rotation { Group, Spacing }
 
@@ -17,7 +17,20 @@ data Request { roster: List<Row>, spacing: Spacing, first_shift: Date, start: Da
 // What the calendar says about one member. Periods are named as they're printed.
 data Reading { worked: List<Date> = [], kelly_days: List<Date> = [], hours: Map<Text, Int> = Map() }
 
+// The labels of one platoon's table in one month.
+data Table {
+  platoon: Int,
+  periods: List<Text>,
+  weekdays: List<Text>,
+  between_bars: List<List<Date>>,
+  rows: List<Row> = [],
+}
+
+// The work periods that a month's page begins with, and its tables.
+data MonthPage { name: YearMonth, periods: List<Text> = [], tables: List<Table> = [] }
+
 data Printed {
+  months: List<MonthPage> = [],
   members: Map<Text, Reading> = Map(),
   periods: Map<Text, (Date, Date)> = Map(),
   off_counts: Map<Date, Int> = Map(),
@@ -27,6 +40,10 @@ data Printed {
 fn number(word: Str) -> Int { word.to_int() else panic("that's a number") }
 
 fn day(word: Str) -> Date { Date.parse(word) else panic("that's a date") }
+
+fn day_in(month: YearMonth, word: Str) -> Date {
+  Date.of(month.year, month.month, number(word)) else panic("that's a date")
+}
 
 fn days_after(date: Date, days: Int) -> Date { date.plus_days(days) else panic("that's a date") }
 
@@ -43,7 +60,7 @@ fn split_row(line: Str) -> (List<Str>, List<Str>) {
 }
 
 // Reads a row of a month's grid. Each cell ends where the heading of its weekday does.
-fn read_week(line: Str, headings: Str, year: Int, month: Int) -> List<(Date, Text)> {
+fn read_week(line: Str, headings: Str, month: YearMonth) -> List<(Date, Text)> {
   var week = List<(Date, Text)>(), cell_start = 0
   for weekday in headings.words() {
     cell_end = min(headings.cut_text(weekday).0.size + weekday.size, line.size)
@@ -52,7 +69,7 @@ fn read_week(line: Str, headings: Str, year: Int, month: Int) -> List<(Date, Tex
     if cell.is_empty() { continue }
 
     (digits, some(crew)) = cell.cut(' ') else panic("a cell has a day and a crew")
-    date = Date.of(year, month, number(digits)) else panic("that's a date")
+    date = day_in(month, digits)
     expect weekday_name(date) == weekday
     week.push((date, crew))
   }
@@ -61,44 +78,78 @@ fn read_week(line: Str, headings: Str, year: Int, month: Int) -> List<(Date, Tex
   week
 }
 
-fn read_months(text: Str) -> Printed {
-  var printed = Printed {}, year = 0, month = 0
-  var grid_headings = "", period_columns = List<Text>(), date_columns = List<Date>()
-  for line in text.lines() {
-    (words, cells) = split_row(line)
-    match words {
-      [name, digits] if time.month_names.find(name) is some(index) => {
-        (year, month) = (number(digits), index + 1)
-      }
-      ["Work", "period", name, first, "to", last] => {
-        printed.periods[name.trim_suffix(":")] = (day(first), day(last))
-      }
-      ["Sun", "Mon", "Tue", "Wed", "Thu", "Fri", "Sat"] => grid_headings = line
-      [] => grid_headings = ""  // A blank line ends the grid.
-      _ if not grid_headings.is_empty() => {
-        printed.grid.append(read_week(line, grid_headings, year, month))
-      }
-      ["Platoon", _, "Group", ..] => {
-        period_columns = words[3..].map(word => "{word}")
-        date_columns = cells.map(cell => Date.of(year, month, number(cell)) else panic("a date"))
-      }
-      ["Off", "on", "kelly"] => for at, cell in cells {
-        printed.off_counts[date_columns[at]] = number(cell)
-      }
-      [name, ..] if name.starts_with("member") => {
-        edit reading = printed.members.get_or_insert(name, Reading {})
-        for at, period in period_columns {
-          hours = number(words[2 + at])
-          expect reading.hours.get_or_insert(period, hours) == hours
-        }
+// Reads a table from its lines: the weekdays, the headings, the members and the numbers off.
+fn Printed.read_table(edit self, lines: [Str], month: YearMonth) -> Table {
+  (headings, _) = split_row(lines[1])
+  expect headings[0] == "Platoon" and headings[2] == "Group"
+  runs = lines[1].split('|').list()[1..].map(run => run.words().map(word => day_in(month, word)))
+  dates = runs.flat_map(run => run)
+  var labels = Table {
+    platoon: letters.find(headings[1]) else panic("that's a platoon"),
+    periods: headings[3..].map(word => "{word}"),
+    weekdays: split_row(lines[0]).1.map(word => "{word}"),
+    between_bars: runs,
+  }
 
-        for at, cell in cells {
-          expect cell == "K" or cell == "24"
-          edit list = if cell == "K" { reading.kelly_days } else { reading.worked }
-          list.push(date_columns[at])
-        }
-      }
-      else => {}
+  // The bars line up, and so do the ends of the rows.
+  widths = lines[1].split('|').map(part => part.size)
+  for line in lines { expect line.split('|').map(part => part.size) == widths }
+
+  for line in lines[2..lines.size - 1] {
+    (words, cells) = split_row(line)
+    labels.rows.push(Row { name: words[0], platoon: labels.platoon, group: number(words[1]) })
+    edit reading = @members.get_or_insert(words[0], Reading {})
+    for at, period in labels.periods {
+      hours = number(words[2 + at])
+      expect reading.hours.get_or_insert(period, hours) == hours
+    }
+
+    for at, cell in cells {
+      expect cell == "K" or cell == "24"
+      edit list = if cell == "K" { reading.kelly_days } else { reading.worked }
+      list.push(dates[at])
+    }
+  }
+
+  (words, counts) = split_row(lines[lines.size - 1])
+  expect words == ["Off", "on", "kelly"]
+  for at, count in counts { @off_counts[dates[at]] = number(count) }
+  labels
+}
+
+// Reads a month's heading, and the work periods below it.
+fn Printed.read_heading(edit self, lines: [Str]) -> MonthPage {
+  [month_name, year] = lines[0].words().list() else panic("that's a month")
+  index = time.month_names.find(month_name) else panic("that's a month")
+  var page = MonthPage { name: YearMonth { year: number(year), month: index + 1 } }
+  for line in lines[2..] {
+    ["Work", "period", label, first, "to", last] = line.words().list() else panic("that's a period")
+    name = label.trim_suffix(":")
+    page.periods.push(name)
+    expect @periods.get_or_insert(name, (day(first), day(last))) == (day(first), day(last))
+  }
+
+  page
+}
+
+fn read_months(text: Str) -> Printed {
+  var printed = Printed {}
+  for block in text.split_text("\n\n") {
+    lines = block.lines()
+    if lines[1].starts_with("=") {
+      page = printed.read_heading(lines)
+      printed.months.push(page)
+      continue
+    }
+
+    newest = printed.months.size - 1
+    month = printed.months[newest].name
+    if lines[0].has('|') {
+      labels = printed.read_table(lines, month)
+      printed.months[newest].tables.push(labels)
+    } else {
+      expect lines[0].words().list() == ["Sun", "Mon", "Tue", "Wed", "Thu", "Fri", "Sat"]
+      for line in lines[1..] { printed.grid.append(read_week(line, lines[0], month)) }
     }
   }
 
@@ -221,6 +272,39 @@ fn Request.listed(self) -> List<Row> {
   rows
 }
 
+fn Printed.period_on(self, date: Date) -> Text {
+  entry = @periods.entry_list().first_where(entry => entry.value.0 <= date <= entry.value.1)
+  entry?.key else panic("every day is in a period")
+}
+
+// A month has a table for each platoon that has both members and shifts in it.
+fn check_month(request: Request, printed: Printed, page: MonthPage) {
+  days = printed.days().filter(date => date.year_month() == page.name)
+  expect page.periods == Set.of(days.map(date => printed.period_on(date))).keys()
+
+  var tables = List<Table>()
+  for platoon in 0..3 {
+    rows = request.listed().filter(row => row.platoon == platoon)
+    shifts = days.filter(date => request.platoon_on(date) == platoon)
+    if rows.is_empty() or shifts.is_empty() { continue }
+    weekdays = shifts.map(date => "{weekday_name(date)[..2]}")
+    between_bars = shifts.group_by(date => printed.period_on(date)).values()
+    tables.push(Table { platoon, periods: page.periods, weekdays, between_bars, rows })
+  }
+
+  expect page.tables == tables
+}
+
+fn check_introduction(request: Request, printed: Printed, text: Str) {
+  days = printed.days()
+  expect text.lines()[..4] == [
+    "Platoon calendar, {days[0]} to {days[days.size - 1]}",
+    "",
+    "24 hours on and 48 off, from platoon A's first shift on {request.first_shift}.",
+    "Each member has a kelly day every {request.spacing} shifts ({3 * request.spacing} days).",
+  ]
+}
+
 // The summary that the months' tables call for.
 fn Printed.summary(self, rows: [Row]) -> List<Text> {
   periods = @periods.keys()
@@ -261,15 +345,24 @@ fn check_member_pages(request: Request, printed: Printed, pages: Str) {
 
 fn check_calendar(request: Request) {
   text = print(request)
-  (months, pages) = text.cut_text("Member by member\n================\n")
+  (introduction, some(rest)) = text.cut_text("A bar divides periods.\n\n") else {
+    panic("the calendar begins with its key")
+  }
+
+  (months, some(pages)) = rest.cut_text("\nMember by member\n================\n") else {
+    panic("the calendar goes member by member")
+  }
+
   printed = read_months(months)
+  check_introduction(request, printed, introduction)
   check_periods(request, printed)
   check_grid(request, printed)
   check_off_counts(request, printed)
+  for page in printed.months { check_month(request, printed, page) }
 
   expect printed.members.size == request.roster.size
   for row in request.roster { check_member(request, printed, row) }
-  check_member_pages(request, printed, pages else panic("the calendar goes member by member"))
+  check_member_pages(request, printed, pages)
 }
 
 type SmallestGroup = Int where 0 <= it <= 3
