@@ -1,159 +1,18 @@
 // These tests read the printed calendar back, as a firefighter would, and hold it to the rules.
 // They use none of the rotation's own arithmetic.
 import random
-import time { Date, YearMonth }
+import time { Date }
+import ./read_back { MonthPage, Printed, Row, Table, day, letters, number, weekday_name }
 import ./roster
 import ./rotation { Group, Spacing }
-
-const letters = ["A", "B", "C"]
-const weekday_names = ["Mon", "Tue", "Wed", "Thu", "Fri", "Sat", "Sun"]
-
-// A row of the roster. Platoon A is number 0.
-data Row { name: Text, platoon: Int, group: Int }
 
 // All that the scheduler gives the program.
 data Request { roster: List<Row>, spacing: Spacing, first_shift: Date, start: Date }
 
-// What the calendar says about one member. Periods are named as they're printed.
-data Reading { worked: List<Date> = [], kelly_days: List<Date> = [], hours: Map<Text, Int> = Map() }
-
-// The labels of one platoon's table in one month.
-data Table {
-  platoon: Int,
-  periods: List<Text>,
-  weekdays: List<Text>,
-  between_bars: List<List<Date>>,
-  rows: List<Row> = [],
-}
-
-// The work periods that a month's page begins with, and its tables.
-data MonthPage { name: YearMonth, periods: List<Text> = [], tables: List<Table> = [] }
-
-data Printed {
-  months: List<MonthPage> = [],
-  members: Map<Text, Reading> = Map(),
-  periods: Map<Text, (Date, Date)> = Map(),
-  off_counts: Map<Date, Int> = Map(),
-  grid: List<(Date, Text)> = [],  // Each day, with its platoon and kelly group, such as B4.
-}
-
-fn number(word: Str) -> Int { word.to_int() else panic("that's a number") }
-
-fn day(word: Str) -> Date { Date.parse(word) else panic("that's a date") }
-
-fn day_in(month: YearMonth, word: Str) -> Date {
-  Date.of(month.year, month.month, number(word)) else panic("that's a date")
-}
-
 fn days_after(date: Date, days: Int) -> Date { date.plus_days(days) else panic("that's a date") }
-
-fn weekday_name(date: Date) -> Str { weekday_names[date.weekday() - 1] }
 
 fn short_date(date: Date) -> Text {
   "{weekday_name(date)} {time.month_names[date.month - 1][..3]} {date.day}"
-}
-
-// Splits a table's row into the words before its first bar, and those after.
-fn split_row(line: Str) -> (List<Str>, List<Str>) {
-  (left, right) = line.cut('|')
-  (left.words().list(), (right else "").words().filter(word => word != "|"))
-}
-
-// Reads a row of a month's grid. Each cell ends where the heading of its weekday does.
-fn read_week(line: Str, headings: Str, month: YearMonth) -> List<(Date, Text)> {
-  var week = List<(Date, Text)>(), cell_start = 0
-  for weekday in headings.words() {
-    cell_end = min(headings.cut_text(weekday).0.size + weekday.size, line.size)
-    cell = line[cell_start..cell_end].trim()
-    cell_start = cell_end
-    if cell.is_empty() { continue }
-
-    (digits, some(crew)) = cell.cut(' ') else panic("a cell has a day and a crew")
-    date = day_in(month, digits)
-    expect weekday_name(date) == weekday
-    week.push((date, crew))
-  }
-
-  expect cell_start == line.size
-  week
-}
-
-// Reads a table from its lines: the weekdays, the headings, the members and the numbers off.
-fn Printed.read_table(edit self, lines: [Str], month: YearMonth) -> Table {
-  (headings, _) = split_row(lines[1])
-  expect headings[0] == "Platoon" and headings[2] == "Group"
-  runs = lines[1].split('|').list()[1..].map(run => run.words().map(word => day_in(month, word)))
-  dates = runs.flat_map(run => run)
-  var labels = Table {
-    platoon: letters.find(headings[1]) else panic("that's a platoon"),
-    periods: headings[3..].map(word => "{word}"),
-    weekdays: split_row(lines[0]).1.map(word => "{word}"),
-    between_bars: runs,
-  }
-
-  // The bars line up, and so do the ends of the rows.
-  widths = lines[1].split('|').map(part => part.size)
-  for line in lines { expect line.split('|').map(part => part.size) == widths }
-
-  for line in lines[2..lines.size - 1] {
-    (words, cells) = split_row(line)
-    labels.rows.push(Row { name: words[0], platoon: labels.platoon, group: number(words[1]) })
-    edit reading = @members.get_or_insert(words[0], Reading {})
-    for at, period in labels.periods {
-      hours = number(words[2 + at])
-      expect reading.hours.get_or_insert(period, hours) == hours
-    }
-
-    for at, cell in cells {
-      expect cell == "K" or cell == "24"
-      edit list = if cell == "K" { reading.kelly_days } else { reading.worked }
-      list.push(dates[at])
-    }
-  }
-
-  (words, counts) = split_row(lines[lines.size - 1])
-  expect words == ["Off", "on", "kelly"]
-  for at, count in counts { @off_counts[dates[at]] = number(count) }
-  labels
-}
-
-// Reads a month's heading, and the work periods below it.
-fn Printed.read_heading(edit self, lines: [Str]) -> MonthPage {
-  [month_name, year] = lines[0].words().list() else panic("that's a month")
-  index = time.month_names.find(month_name) else panic("that's a month")
-  var page = MonthPage { name: YearMonth { year: number(year), month: index + 1 } }
-  for line in lines[2..] {
-    ["Work", "period", label, first, "to", last] = line.words().list() else panic("that's a period")
-    name = label.trim_suffix(":")
-    page.periods.push(name)
-    expect @periods.get_or_insert(name, (day(first), day(last))) == (day(first), day(last))
-  }
-
-  page
-}
-
-fn read_months(text: Str) -> Printed {
-  var printed = Printed {}
-  for block in text.split_text("\n\n") {
-    lines = block.lines()
-    if lines[1].starts_with("=") {
-      page = printed.read_heading(lines)
-      printed.months.push(page)
-      continue
-    }
-
-    newest = printed.months.size - 1
-    month = printed.months[newest].name
-    if lines[0].has('|') {
-      labels = printed.read_table(lines, month)
-      printed.months[newest].tables.push(labels)
-    } else {
-      expect lines[0].words().list() == ["Sun", "Mon", "Tue", "Wed", "Thu", "Fri", "Sat"]
-      for line in lines[1..] { printed.grid.append(read_week(line, lines[0], month)) }
-    }
-  }
-
-  printed
 }
 
 // Gives every kelly group the smallest size, and then one more member to the groups that are listed
@@ -179,15 +38,6 @@ fn print(request: Request) -> Text {
   var output = List<u8>()
   write(plan, Year.new(request.first_shift, request.start), page => output.extend(page))
   output.into_text() else panic("the calendar is text")
-}
-
-fn Printed.reading(self, row: Row) -> read Reading {
-  @members.get(row.name) else panic("every member is in the calendar")
-}
-
-// Returns every day of the work periods that the calendar names.
-fn Printed.days(self) -> List<Date> {
-  @periods.values().flat_map(((first, last)) => first.through(last))
 }
 
 fn Request.platoon_on(self, date: Date) -> Int { time.days_between(@first_shift, date) % 3 }
@@ -272,11 +122,6 @@ fn Request.listed(self) -> List<Row> {
   rows
 }
 
-fn Printed.period_on(self, date: Date) -> Text {
-  entry = @periods.entry_list().first_where(entry => entry.value.0 <= date <= entry.value.1)
-  entry?.key else panic("every day is in a period")
-}
-
 // A month has a table for each platoon that has both members and shifts in it.
 fn check_month(request: Request, printed: Printed, page: MonthPage) {
   days = printed.days().filter(date => date.year_month() == page.name)
@@ -306,11 +151,12 @@ fn check_introduction(request: Request, printed: Printed, text: Str) {
 }
 
 // The summary that the months' tables call for.
-fn Printed.summary(self, rows: [Row]) -> List<Text> {
-  periods = @periods.keys()
+fn summary(printed: Printed, rows: [Row]) -> List<Text> {
+  periods = printed.periods.keys()
   var lines: List<Text> = ["Name {periods.join(" ")}"]
   for row in rows {
-    hours = periods.map(period => "{@reading(row).hours.get(period) else panic("it has hours")}")
+    hours =
+      periods.map(period => "{printed.reading(row).hours.get(period) else panic("it has hours")}")
     lines.push("{row.name} {hours.join(" ")}")
   }
 
@@ -318,14 +164,14 @@ fn Printed.summary(self, rows: [Row]) -> List<Text> {
 }
 
 // The page that a member could make for themselves from the months' tables.
-fn Printed.own_page(self, row: Row) -> List<Text> {
-  reading = @reading(row)
+fn own_page(printed: Printed, row: Row) -> List<Text> {
+  reading = printed.reading(row)
   var lines: List<Text> = [
     "{row.name}, platoon {letters[row.platoon]}, kelly group {row.group}",
     "Period Dates Shifts Hours Kelly days",
   ]
 
-  for name, (first, last) in @periods {
+  for name, (first, last) in printed.periods {
     shifts = reading.worked.count(date => first <= date <= last)
     kelly_days = reading.kelly_days.filter(date => first <= date <= last).map(short_date)
     lines.push("{name} {first} to {last} {shifts} {24 * shifts} {kelly_days.join(", ")}")
@@ -337,7 +183,7 @@ fn Printed.own_page(self, row: Row) -> List<Text> {
 // The calendar ends with the summary and a page for each member, and nothing else.
 fn check_member_pages(request: Request, printed: Printed, pages: Str) {
   listed = request.listed()
-  expected = printed.summary(listed) + listed.flat_map(row => printed.own_page(row))
+  expected = summary(printed, listed) + listed.flat_map(row => own_page(printed, row))
   lines = pages.lines().filter(line => not line.is_blank())
   expect lines.size == expected.size
   for at, line in lines { expect line.words().list().join(" ") == expected[at] }
@@ -353,7 +199,7 @@ fn check_calendar(request: Request) {
     panic("the calendar goes member by member")
   }
 
-  printed = read_months(months)
+  printed = read_back.read_months(months)
   check_introduction(request, printed, introduction)
   check_periods(request, printed)
   check_grid(request, printed)
