@@ -17,7 +17,6 @@ pub type Problem =
 pub data Invalid { line: Size, problem: Problem }
 
 data Row { name: Text, platoon: Text, kelly_group: Text }
-Row is csv.Csv
 
 pub fn Invalid.message(self) -> Text {
   reason = match @problem {
@@ -41,20 +40,20 @@ pub fn parse(text: Str, spacing: Spacing) -> List<Member> {
 }
 
 fn read_members(text: Str, spacing: Spacing) -> List<Member> {
-  var rows = csv.named_reader(text, ',')
+  // A `named_reader` would refuse a blank row that isn't as wide as the header.
+  var rows = csv.reader(text, ',')
+  header = if next_filled_row(edit rows) { rows.row.map(column_name) } else { List<Text>() }
   header_line = rows.line
-  rows.rename_columns(name => name.trim().lower_ascii().replace(" ", "_"))
-  for column in csv.column_names<Row>() {
-    if not rows.names.has(column) {
-      fail Invalid { line: header_line, problem: :missing_column(column) }
-    }
-  }
+  name_at = find_column(header, "name", header_line)
+  platoon_at = find_column(header, "platoon", header_line)
+  group_at = find_column(header, "kelly_group", header_line)
 
   var members = List<Member>(), line_of_name = Map<Text, Size>()
-  while rows.next() {
-    if rows.row.all(cell => cell.is_blank()) { continue }  // A spreadsheet saves a gap as `,,`.
+  while next_filled_row(edit rows) {
     line = rows.line
-    row = rows.decode<Row>() catch _ { panic("the columns are there, and any cell is text") }
+    cells = rows.row
+    if cells.size != header.size { fail Invalid { line, problem: :not_csv(:wrong_cell_count) } }
+    row = Row { name: cells[name_at], platoon: cells[platoon_at], kelly_group: cells[group_at] }
     member = row.member(spacing) catch problem { fail Invalid { line, problem } }
 
     // Someone who's listed twice could work two platoons' shifts, far over the cap.
@@ -65,6 +64,25 @@ fn read_members(text: Str, spacing: Spacing) -> List<Member> {
 
   if members.is_empty() { fail Invalid { line: header_line, problem: :no_members } }
   members
+}
+
+// Skips blank rows, which a spreadsheet saves as `,,`. Returns false at the end of the file.
+fn next_filled_row(edit rows: csv.Reader) -> Bool {
+  while rows.next() {
+    if not rows.row.all(cell => cell.is_blank()) { return true }
+  }
+
+  false
+}
+
+fn column_name(heading: Str) -> Text { heading.trim().lower_ascii().replace(" ", "_") }
+
+fn find_column(header: [Text], column: Str, line: Size) -> Size {
+  if header.count(name => name == column) > 1 {
+    fail Invalid { line, problem: :not_csv(:duplicate_column) }
+  }
+
+  header.find(column) else fail Invalid { line, problem: :missing_column(column) }
 }
 
 fn Row.member(self, spacing: Spacing) -> Member {

@@ -18,6 +18,24 @@ test "a spreadsheet's export is read as it is" {
     == [Member { name: "Ann Lee", pattern: Pattern { platoon: :b, group: 3, spacing: 9 } }]
 }
 
+test "a blank row is skipped, wherever it is and however many cells it has" {
+  blank = each("", " ", "\t", ",", ",,", " , ,,,", "\u{a0},,")
+  roster = "{blank}\n{header}{blank}\nAnn,A,1\n{blank}\nBo,B,2\n{blank}"
+  expect parse(roster, 9) == parse("{header}Ann,A,1\nBo,B,2\n", 9)
+  expect refusal("{roster}\nCy,D,1\n") == "line 8: the platoon must be A, B or C"
+  expect refusal("{blank}\n{header}{blank}\n") == "line 2: the header has no members below it"
+}
+
+test "other columns are ignored, even if they share a heading" {
+  expect parse("phone,name,Phone,platoon,kelly_group,,\n1,Ann,2,B,3,,\n", 9)
+    == parse("{header}Ann,B,3\n", 9)
+}
+
+test "a column that's needed can't be there twice" {
+  expect refusal("name,platoon,kelly_group,{each("name", "Platoon", "Kelly Group")}\nAnn,A,1,2\n")
+    == "line 1: two columns have the same name"
+}
+
 test "a roster needs its columns and a member" {
   expect refusal("") == "line 1: the header has no name column"
   expect refusal("name,platoon\nAnn,A\n") == "line 1: the header has no kelly_group column"
@@ -30,7 +48,10 @@ test "a bad row is refused with its line" {
   expect refusal("{header}\u{200b},A,1\n") == "line 2: the name is blank"
   expect refusal("{header}Ann,D,1\n") == "line 2: the platoon must be A, B or C"
   expect refusal("{header}\"Ann,A,1\n") == "line 2: a quote isn't closed"
-  expect parse("{header}Ann,A\n", 9) fails Invalid { line: 2, problem: :not_csv(:wrong_cell_count) }
+  expect parse("{header}{each("Ann,A", "Ann,A,1,2")}\n", 9) fails Invalid {
+    line: 2,
+    problem: :not_csv(:wrong_cell_count),
+  }
 }
 
 test "a kelly group has to fit the spacing" {
