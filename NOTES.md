@@ -19,7 +19,7 @@
 - Work periods are numbered from the first shift, and the numbers carry on in later years.
 - A calendar can't begin before the first shift, or run past the year 9999.
 - A roster needs at least one member. A platoon may have none, and then has no table.
-- No name may be listed twice, since that member could work two platoons' shifts. Case, spacing and invisible characters don't make a name different, so namesakes need an initial or a badge number.
+- No name may be listed twice, since that member could work two platoons' shifts. Case, spacing and invisible characters don't make a name different, so Jo Ann Lee and Joann Lee are namesakes, who need an initial or a badge number.
 - A name can't be blank or have control characters in it. Each run of whitespace in it is shown as one space.
 - Column headings and platoon letters may be in either case, a heading may have a space for its underscore, and blank rows are skipped.
 - Only a roster's first problem is reported.

@@ -96,13 +96,14 @@ fn Row.member(self, spacing: Spacing) -> Member {
   Member { name, pattern: Pattern { platoon, group: number, spacing } }
 }
 
-// Two names that look the same on the calendar have the same key, even if one was pasted with an
-// invisible character in it.
+// Two spellings of one name have the same key, even if one has a space left out or was pasted with
+// an invisible character in it.
 fn name_key(name: Str) -> Text {
   var visible = ""
   for c in name.chars {
-    if not unicode.is_default_ignorable(c) { visible.push_char(c) }
+    if not c.is_space() and not unicode.is_default_ignorable(c) { visible.push_char(c) }
   }
 
-  unicode.name_key(unicode.words(visible).join(" "))
+  // Turkish pairs I with ı and İ with i, which Unicode's default rules don't.
+  unicode.name_key(visible).replace("ı", "i").replace("i\u{307}", "i")
 }

@@ -66,6 +66,22 @@ test "nobody is listed twice, however the name is typed" {
     == "line 4: this name is already on line 2"
 }
 
+test "a name is the same with a space left out, or in Turkish capitals" {
+  (first, again) = each(
+    ("J. R. Lee", "J.R. Lee"),
+    ("Ann Lee", "Ann\u{200b}Lee"),
+    ("Can Yılmaz", "CAN YILMAZ"),
+    ("Ali Demir", "ALİ DEMİR"),
+  )
+
+  expect refusal("{header}{first},A,1\n{again},B,1\n") == "line 3: this name is already on line 2"
+}
+
+test "an initial, a badge number or an accent tells namesakes apart" {
+  expect refusal("{header}Jose Lee,A,1\n{each("Jose A. Lee", "Jose Lee 12", "José Lee")},B,1\n")
+    == "accepted"
+}
+
 test "a damaged roster is refused, or still fits the spacing" (at: u8, insert: Text) {
   text = "{header}Ann,A,1\n\"Ng, Al\",B,5\n"
   cut = Int(at) % text.size
