@@ -34,8 +34,19 @@ pub fn Invalid.message(self) -> Text {
 }
 
 pub fn parse(text: Str, spacing: Spacing) -> List<Member> {
+  claim if succeeds { not result.is_empty() and has_no_repeats(result) }
+  claim if succeeds {
+    every member in result { member.pattern.spacing == spacing }
+  }
+
   read_members(text, spacing) catch csv.ParseError(e) {
     fail Invalid { line: e.line, problem: :not_csv(e.kind) }
+  }
+}
+
+spec fn has_no_repeats(members: [Member]) -> Bool {
+  every later in 0..members.size, earlier in 0..later {
+    name_key(members[earlier].name) != name_key(members[later].name)
   }
 }
 
@@ -50,6 +61,9 @@ fn read_members(text: Str, spacing: Spacing) -> List<Member> {
 
   var members = List<Member>(), line_of_name = Map<Text, Size>()
   while next_filled_row(edit rows) {
+    invariant every member in members { line_of_name.has(name_key(member.name)) }
+    invariant has_no_repeats(members)
+
     line = rows.line
     cells = rows.row
     if cells.size != header.size { fail Invalid { line, problem: :not_csv(:wrong_cell_count) } }
@@ -57,8 +71,12 @@ fn read_members(text: Str, spacing: Spacing) -> List<Member> {
     member = row.member(spacing) catch problem { fail Invalid { line, problem } }
 
     // Someone who's listed twice could work two platoons' shifts, far over the cap.
-    first_line = line_of_name.get_or_insert(name_key(member.name), line)
-    if first_line != line { fail Invalid { line, problem: :repeated_name(first_line) } }
+    key = name_key(member.name)
+    if line_of_name.get(key) is some(first_line) {
+      fail Invalid { line, problem: :repeated_name(first_line) }
+    }
+
+    line_of_name[key] = line
     members.push(member)
   }
 

@@ -29,7 +29,7 @@ spec fn count_off(members: [Member], shift: Shift) -> Int {
 }
 
 pub fn Schedule.new(members: [Member], spacing: Spacing) -> Schedule {
-  require members.all(member => member.pattern.spacing == spacing)
+  proved require every member in members { member.pattern.spacing == spacing }
 
   claim succeeds == is_even(members)
   claim if succeeds { result.members == members and result.spacing == spacing }
