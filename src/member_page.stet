@@ -1,7 +1,6 @@
 // The calendar's pages that go member by member.
 import unicode
 import ./layout
-import ./rotation { Duty, Pattern, Period, Shift }
 import ./schedule { Member }
 import ./year { Year }
 
@@ -23,11 +22,11 @@ pub fn render(member: Member, dates: Year) -> Text {
   pattern = member.pattern
   var rows: List<List<Text>> = [["Period", "Dates", "Shifts", "Hours", "Kelly days"]]
   for period in dates.periods() {
-    kelly_days = shifts_with(pattern, period, :kelly_day)
+    kelly_days = pattern.shifts_with(period, :kelly_day)
     rows.push([
       layout.period_name(period),
       layout.period_dates(dates, period),
-      "{shifts_with(pattern, period, :working).size}",
+      "{pattern.shifts_with(period, :working).size}",
       "{pattern.hours(period)}",
       kelly_days.map(shift => layout.format_date("%a %b %-d", dates.date(shift))).join(", "),
     ])
@@ -35,13 +34,4 @@ pub fn render(member: Member, dates: Year) -> Text {
 
   title = "{member.name}, platoon {pattern.platoon.letter}, kelly group {pattern.group}"
   "\n{title}\n{unicode.format_table(rows, [:left, :left, :right, :right])}"
-}
-
-fn shifts_with(pattern: Pattern, period: Period, duty: Duty) -> List<Shift> {
-  var shifts = List<Shift>()
-  for shift in rotation.period_start(period)..=rotation.period_end(period) {
-    if pattern.duty(shift) == duty { shifts.push(shift) }
-  }
-
-  shifts
 }

@@ -1,4 +1,5 @@
 import time { Date }
+import ./rotation { Pattern }
 
 fn ann() -> Member {
   Member { name: "Ann Lee", pattern: Pattern { platoon: :b, group: 1, spacing: 7 } }

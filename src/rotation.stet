@@ -57,6 +57,21 @@ pub fn period_end(period: Period) -> Shift { period_start(period) + period_days 
 
 pub fn period_of(shift: Shift) -> Period { shift / period_days }
 
+// Returns the period's shifts on which the member has this duty.
+pub fn Pattern.shifts_with(self, period: Period, duty: Duty) -> List<Shift> {
+  claim result == range_list(27 * period, 27 * period + 27).filter(shift => @has(duty, shift))
+
+  // The shifts and the hours are printed side by side, so they have to agree.
+  claim if duty is :working { 24 * result.size == @hours(period) }
+
+  var shifts = List<Shift>()
+  for shift in period_start(period)..=period_end(period) {
+    if @duty(shift) == duty { shifts.push(shift) }
+  }
+
+  shifts
+}
+
 pub fn Pattern.hours(self, period: Period) -> Int {
   claim result == 24 * @shifts_worked(27 * period, 27 * period + 27)
   claim result <= 204
@@ -102,6 +117,20 @@ proof fn kelly_day_saves_a_shift(pattern: Pattern, from: Int, to: Int, kelly_day
     <= pattern.platoon.shifts_before(to) - pattern.platoon.shifts_before(from)
 
   if from < to { kelly_day_saves_a_shift(pattern, from, to - 1, kelly_day) }
+}
+
+// With the spacing, this fixes every kelly day that a member has.
+pub proof fn first_kelly_day_follows_the_group(pattern: Pattern, shift: Shift) {
+  spec first = 3 * (pattern.group - 1) + pattern.platoon.first_shift
+  claim if shift <= first { (pattern.duty(shift) is :kelly_day) == (shift == first) }
+}
+
+// Nobody who goes by a month's grid misses a shift, or comes in on a kelly day.
+pub proof fn group_off_names_those_who_are_off(pattern: Pattern, shift: Shift) {
+  require platoon_on(shift) == pattern.platoon
+
+  claim (pattern.duty(shift) is :working) == (group_off(shift, pattern.spacing) != pattern.group)
+  claim group_off(shift, pattern.spacing) <= pattern.spacing
 }
 
 pub proof fn kelly_days_keep_their_spacing(pattern: Pattern, kelly_day: Shift, later: Shift) {
