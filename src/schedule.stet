@@ -28,11 +28,22 @@ spec fn count_off(members: [Member], shift: Shift) -> Int {
   members.count(member => member.pattern.duty(shift) is :kelly_day)
 }
 
+spec fn GroupSize.is_true_of(self, members: [Member]) -> Bool {
+  @size == members.count(member => {
+    member.pattern.platoon == @platoon and member.pattern.group == @group
+  })
+}
+
 pub fn Schedule.new(members: [Member], spacing: Spacing) -> Schedule {
   proved require every member in members { member.pattern.spacing == spacing }
 
   claim succeeds == is_even(members)
   claim if succeeds { result.members == members and result.spacing == spacing }
+
+  // A refusal sends the scheduler to two groups that really are too far apart.
+  claim if fails Uneven { largest: large, smallest: small } {
+    large.is_true_of(members) and small.is_true_of(members) and large.size > small.size + 1
+  }
 
   // Each group has one kelly day in the first cycle, and every later cycle repeats that one.
   var fullest: Shift = 0, emptiest: Shift = 0
@@ -63,6 +74,9 @@ pub fn Schedule.spacing_days(self) -> Int { rotation.platoon_count * @spacing }
 
 // Returns the platoon's members by kelly group, and within a group in the roster's order.
 pub fn Schedule.members_of(self, platoon: Platoon) -> List<Member> {
+  // Nobody is left out, listed twice or put with another platoon.
+  claim is_permutation(result, @members.filter(member => member.pattern.platoon == platoon))
+
   in_platoon = @members.filter(member => member.pattern.platoon == platoon)
   in_platoon.sorted_by(member => member.pattern.group)
 }
