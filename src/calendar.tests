@@ -142,11 +142,12 @@ fn check_month(request: Request, printed: Printed, page: MonthPage) {
 
 fn check_introduction(request: Request, printed: Printed, text: Str) {
   days = printed.days()
-  expect text.lines()[..4] == [
+  expect text.lines()[..5] == [
     "Platoon calendar, {days[0]} to {days[days.size - 1]}",
     "",
     "24 hours on and 48 off, from platoon A's first shift on {request.first_shift}.",
     "Each member has a kelly day every {request.spacing} shifts ({3 * request.spacing} days).",
+    "Nobody works more than 204 hours in a 27-day work period.",
   ]
 }
 

@@ -35,6 +35,14 @@ test "a later year carries the rotation on" with scenarios {
   })
 }
 
+test "the first shift and the start can be any day of a month" with scenarios {
+  with_roster("{header}Ann Lee,B,2\n", () => {
+    run = run_command("roster.csv --first-shift 2027-03-17 --from 2029-06-20 --spacing 7")
+    expect run.stdout.starts_with("Platoon calendar, 2029-06-04 to 2030-07-13\n")
+    expect run.stdout.contains("\nP31     2029-06-04 to 2029-06-30       8    192  Sun Jun 17\n")
+  })
+}
+
 test "a roster that can't be used shows no calendar" with scenarios {
   with_roster("{header}Ann,B,2\nBo,B,2\nCy,C,8\n", () => {
     expect run_kelly("--spacing 7")

@@ -18,6 +18,12 @@ test "a spreadsheet's export is read as it is" {
     == [Member { name: "Ann Lee", pattern: Pattern { platoon: :b, group: 3, spacing: 9 } }]
 }
 
+test "a tab, a line break or a no-break space is read as a space" {
+  space = each("\t", "\r\n", "\u{a0}")
+  expect parse("{header}\"Ann{space}{space}Lee\",\"{space}B\",\"3{space}\"\n", 9)
+    == parse("{header}Ann Lee,B,3\n", 9)
+}
+
 test "a blank row is skipped, wherever it is and however many cells it has" {
   blank = each("", " ", "\t", ",", ",,", " , ,,,", "\u{a0},,")
   roster = "{blank}\n{header}{blank}\nAnn,A,1\n{blank}\nBo,B,2\n{blank}"
