@@ -33,11 +33,25 @@ The pager is the one in `PAGER`, or else `less`. Output to a file or a pipe isn'
 ## What's proved
 These hold for every platoon, group and spacing, with shifts counted by number from the first:
 - Nobody works more than 204 hours in a work period, or in any other 27 shift days in a row.
-- A member's hours in a period are 24 times the shifts that they work.
+- A member's hours in a period are 24 times the shifts that they work. The shifts and kelly days that are found for their own page are exactly theirs in that period.
 - A member's kelly days fall only on their own platoon's shifts, and they work all of its other shifts.
-- Each kelly day is followed by the next at exactly the stated spacing, and never sooner.
+- Group N's first kelly day is its platoon's Nth shift. Each kelly day is followed by the next at exactly the stated spacing, and never sooner.
+- The group that's worked out for a day in the month's grid is the only one in that platoon that doesn't work it.
 - Every shift worked is followed by at least 48 hours off.
-- A list of members becomes a schedule if, and only if, the numbers off on kelly days on any two shifts differ by one at most.
+
+These hold for every roster:
+- A roster that's accepted has at least one member, and all of its members have the stated spacing.
+- It has no name twice. Telling which spellings are the same name is only tested.
+- A list of members becomes a schedule if, and only if, the numbers off on kelly days on any two shifts differ by one at most. A refusal gives the true sizes of two groups that differ by more.
+- A platoon's list has each of its members once, and nobody else. Their order is only tested.
+
+These hold for every first shift and start date:
+- A year has exactly the work periods that the 366 days from its start touch, and all of their shifts. It's refused only if it would begin before the first shift or run past the year 9999.
+- Shift number N falls N days after the first shift.
+- Each of the year's shifts is in exactly one month, the one that its date is in, and that month lists its work period.
 
 ## What's only tested
-Reading the roster, refusing a name that's listed twice, turning shift numbers into dates, printing the pages and running the pager are only tested. One test reads the months' printed tables back, for generated rosters, spacings and dates, and holds them to the rules above. That all members share the stated spacing is checked on every run.
+The proofs stop before any text is written, and don't say that a member is read correctly from their row. So these are only tested:
+- **The pages.** The tests read the whole printed calendar back, and hold it to the rules above: every month's grid and tables, the summary and every member's own page. They use generated rosters, spacings and dates. Written-out cases add a later year at every spacing, empty groups, empty platoons, groups of ten or eleven, and the years 0 and 9999.
+- **Reading the roster,** including that a good one is accepted, and the messages for a bad one.
+- **The command line,** the exit codes and the pager. One script runs a pager on a real terminal, and another runs a roster of 20,000.
