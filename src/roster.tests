@@ -83,6 +83,16 @@ test "a name is the same with a space left out, or in Turkish capitals" {
   expect refusal("{header}{first},A,1\n{again},B,1\n") == "line 3: this name is already on line 2"
 }
 
+test "a name is the same with a curly apostrophe or another kind of hyphen" {
+  (first, again) = each(
+    ("Sean O'Brien", "Sean O’Brien"),
+    ("Kai Ka'aihue", "Kai Ka\u{2bb}aihue"),
+    ("Ann Smith-Lee", "Ann Smith\u{2011}Lee"),
+  )
+
+  expect refusal("{header}{first},A,1\n{again},B,1\n") == "line 3: this name is already on line 2"
+}
+
 test "an initial, a badge number or an accent tells namesakes apart" {
   expect refusal("{header}Jose Lee,A,1\n{each("Jose A. Lee", "Jose Lee 12", "José Lee")},B,1\n")
     == "accepted"
