@@ -1,3 +1,5 @@
+import unicode
+
 const header = "name,platoon,kelly_group\n"
 
 fn refusal(text: Str, spacing: Spacing = 9) -> Text {
@@ -91,6 +93,38 @@ test "a name is the same with a curly apostrophe or another kind of hyphen" {
   )
 
   expect refusal("{header}{first},A,1\n{again},B,1\n") == "line 3: this name is already on line 2"
+}
+
+// Returns every character in a Unicode category, such as P for punctuation.
+fn characters(category: Str) -> List<Char> {
+  ranges = unicode.category_ranges(category) else panic("that's a category")
+  var all = List<Char>()
+  for range in ranges.chunks(2) {
+    for code in range[0]..=range[1] {
+      all.push(Char.of(u32(code)) else panic("that's a character"))
+    }
+  }
+
+  all
+}
+
+fn quoted(cell: Str) -> Text { "\"{cell.replace("\"", "\"\"")}\"" }
+
+fn are_two_members(one: Str, other: Str) -> Bool {
+  refusal("{header}{quoted(one)},A,1\n{quoted(other)},B,1\n") == "accepted"
+}
+
+test "no punctuation, symbol, space or format character makes a second member" {
+  for c in characters(each("P", "S", "Z", "Cf")) {
+    expect not are_two_members("Sean O'Brien", "Sean O{c}Brien")
+    expect not are_two_members("Ann Lee", "{c}Ann Lee{c}")
+  }
+}
+
+test "any letter or digit that shows tells namesakes apart" {
+  for c in characters(each("LC", "N")) + "李김אبक々ー".char_list() {
+    expect are_two_members("Ann Lee", "Ann Lee {c}")
+  }
 }
 
 test "an initial, a badge number or an accent tells namesakes apart" {
