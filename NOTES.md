@@ -19,8 +19,8 @@
 - Work periods are numbered from the first shift, and the numbers carry on in later years.
 - A calendar can't begin before the first shift, or run past the year 9999.
 - A roster needs at least one member. A platoon may have none, and then has no table.
-- No name may be listed twice, since that member could work two platoons' shifts. Case, spacing and invisible characters don't make a name different, so Jo Ann Lee and Joann Lee are namesakes, who need an initial or a badge number.
-- A name can't be blank or have control characters in it. Each run of whitespace in it is shown as one space.
+- No name may be listed twice, since that member could work two platoons' shifts. Only letters, accents and digits make a name different, and case doesn't. So Jo Ann Lee, Jo-Ann Lee and Joann Lee are namesakes, who need an initial or a badge number.
+- A name needs a letter or a digit, and can't have control characters in it. Each run of whitespace in it is shown as one space.
 - Column headings and platoon letters may be in either case, a heading may have a space for its underscore, and blank rows are skipped, even above the header.
 - Any other row needs as many cells as the header, and the name, platoon and kelly group can each have only one column.
 - Only a roster's first problem is reported.

@@ -10,6 +10,7 @@ pub type Problem =
   | no_members
   | blank_name
   | unprintable_name
+  | letterless_name
   | repeated_name(first_line: Size)
   | bad_platoon
   | bad_group(Spacing)
@@ -25,6 +26,7 @@ pub fn Invalid.message(self) -> Text {
     :no_members => "the header has no members below it"
     :blank_name => "the name is blank"
     :unprintable_name => "the name has a control character in it"
+    :letterless_name => "the name has no letter or digit in it"
     :repeated_name(first_line) => "this name is already on line {first_line}"
     :bad_platoon => "the platoon must be A, B or C"
     :bad_group(spacing) => "the kelly group must be from 1 to {spacing}, which is the spacing"
@@ -105,8 +107,9 @@ fn find_column(header: [Text], column: Str, line: Size) -> Size {
 
 fn Row.member(self, spacing: Spacing) -> Member {
   name = unicode.words(@name).join(" ")
-  if name_key(name).is_empty() { fail Problem.blank_name }
+  if name.is_blank() { fail Problem.blank_name }
   if name.char_list().any(c => c.is_unsafe_to_print()) { fail Problem.unprintable_name }
+  if name_key(name).is_empty() { fail Problem.letterless_name }
 
   platoon = Platoon.from_name(unicode.trim(@platoon).lower_ascii()) else fail Problem.bad_platoon
   number = unicode.trim(@kelly_group).to_int() else fail Problem.bad_group(spacing)
@@ -114,14 +117,20 @@ fn Row.member(self, spacing: Spacing) -> Member {
   Member { name, pattern: Pattern { platoon, group: number, spacing } }
 }
 
-// Two spellings of one name have the same key, even if one has a space left out or was pasted with
-// an invisible character in it.
+// Two spellings of one name have the same key, however they're spaced or punctuated.
 fn name_key(name: Str) -> Text {
-  var visible = ""
+  var letters = ""
   for c in name.chars {
-    if not c.is_space() and not unicode.is_default_ignorable(c) { visible.push_char(c) }
+    if tells_names_apart(c) { letters.push_char(c) }
   }
 
   // Turkish pairs I with ı and İ with i, which Unicode's default rules don't.
-  unicode.name_key(visible).replace("ı", "i").replace("i\u{307}", "i")
+  unicode.name_key(letters).replace("ı", "i").replace("i\u{307}", "i")
+}
+
+// Only letters, their accents and numbers do, and only those that can be seen.
+fn tells_names_apart(c: Char) -> Bool {
+  // Unicode counts these as letters, but people type them for an apostrophe, as in Kaʻaihue.
+  if c is '\u{2b9}'..='\u{2bf}' or unicode.is_default_ignorable(c) { return false }
+  unicode.category(c).label[0] is 'L' | 'M' | 'N'
 }

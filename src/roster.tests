@@ -14,6 +14,11 @@ test "members keep the roster's order" {
   ]
 }
 
+test "a name is shown with its punctuation" {
+  name = each("Sean O’Brien", "J. Smith-Lee*", "Kai Ka\u{2bb}aihue")
+  expect parse("{header}{name},A,1\n", 9)[0].name == name
+}
+
 test "a spreadsheet's export is read as it is" {
   export = "\u{feff}Rank, Kelly Group ,Name,PLATOON\r\n,,,\r\nCaptain, 3 , Ann  Lee , b \r\n"
   expect parse(export, 9)
@@ -60,6 +65,11 @@ test "a bad row is refused with its line" {
     line: 2,
     problem: :not_csv(:wrong_cell_count),
   }
+}
+
+test "a name needs a letter or a digit that shows" {
+  expect refusal("{header}{each("-", "?", "\u{ad}", "\u{2800}", "\u{3164}")},A,1\n")
+    == "line 2: the name has no letter or digit in it"
 }
 
 test "a kelly group has to fit the spacing" {
@@ -128,8 +138,8 @@ test "any letter or digit that shows tells namesakes apart" {
 }
 
 test "an initial, a badge number or an accent tells namesakes apart" {
-  expect refusal("{header}Jose Lee,A,1\n{each("Jose A. Lee", "Jose Lee 12", "José Lee")},B,1\n")
-    == "accepted"
+  namesake = each("Jose A. Lee", "Jose Lee 12", "José Lee", "Jose\u{301} Lee")
+  expect refusal("{header}Jose Lee,A,1\n{namesake},B,1\n") == "accepted"
 }
 
 test "a damaged roster is refused, or still fits the spacing" (at: u8, insert: Text) {
