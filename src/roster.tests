@@ -49,6 +49,13 @@ test "a column that's needed can't be there twice" {
     == "line 1: two columns have the same name"
 }
 
+test "a heading may be wrapped, or have a no-break space" {
+  heading = each("\"Kelly\nGroup\"", "Kelly\u{a0}Group", "Kelly  Group", "kelly_group\u{a0}")
+  expect refusal("name,platoon,{heading}\nAnn,A,1\n") == "accepted"
+  expect refusal("name,platoon,kelly_group,{heading}\nAnn,A,1,2\n")
+    == "line 1: two columns have the same name"
+}
+
 test "a roster needs its columns and a member" {
   expect refusal("") == "line 1: the header has no name column"
   expect refusal("name,platoon\nAnn,A\n") == "line 1: the header has no kelly_group column"
