@@ -138,6 +138,22 @@ test "no punctuation, symbol, space or format character makes a second member" {
   }
 }
 
+// Pads one cell at a time, in the header, a blank row and a member's row.
+test "spaces and invisible characters around a cell don't change how it's read" {
+  rows: List<List<Text>> = [["Name", "Platoon", "Kelly Group"], ["", "", ""], ["Ann", "B", "3"]]
+  (row, column) = (each(0..3), each(0..3))
+  for c in characters("Z") + characters("Cc") + characters("Cf") {
+    // A name keeps its invisible characters, which some scripts need.
+    is_name = row == 2 and column == 0
+    if not (c.is_space() or (unicode.is_default_ignorable(c) and not is_name)) { continue }
+
+    var padded = copy rows
+    padded[row][column] = "{c}{rows[row][column].replace(" ", "{c} {c}")}{c}"
+    text = padded.map(cells => cells.map(cell => quoted(cell)).join(",")).join("\n")
+    expect parse(text, 9) == parse("{header}Ann,B,3\n", 9)
+  }
+}
+
 test "any letter or digit that shows tells namesakes apart" {
   for c in characters(each("LC", "N")) + "李김אبक々ー".char_list() {
     expect are_two_members("Ann Lee", "Ann Lee {c}")
