@@ -23,5 +23,6 @@
 - A name needs a letter or a digit, and can't have control characters in it. Each run of whitespace in it is shown as one space.
 - Column headings and platoon letters may be in either case, a heading may have a space for its underscore, and blank rows are skipped, even above the header.
 - Any other row needs as many cells as the header, and the name, platoon and kelly group can each have only one column.
+- A heading, a platoon or a kelly group is read as it looks: any run of whitespace is one space, and invisible characters are ignored.
 - Only a roster's first problem is reported.
 - Members are listed by platoon, then by kelly group, and then in the roster's order. A month's grid begins its weeks on Sunday.

@@ -89,13 +89,23 @@ fn read_members(text: Str, spacing: Spacing) -> List<Member> {
 // Skips blank rows, which a spreadsheet saves as `,,`. Returns false at the end of the file.
 fn next_filled_row(edit rows: csv.Reader) -> Bool {
   while rows.next() {
-    if not rows.row.all(cell => cell.is_blank()) { return true }
+    if not rows.row.all(cell => as_seen(cell).is_empty()) { return true }
   }
 
   false
 }
 
-fn column_name(heading: Str) -> Text { heading.trim().lower_ascii().replace(" ", "_") }
+// Returns a cell as it looks in a spreadsheet: its words, one space apart, with nothing invisible.
+fn as_seen(cell: Str) -> Text {
+  var visible = ""
+  for c in cell.chars {
+    if not unicode.is_default_ignorable(c) { visible.push_char(c) }
+  }
+
+  unicode.words(visible).join(" ")
+}
+
+fn column_name(heading: Str) -> Text { as_seen(heading).lower_ascii().replace(" ", "_") }
 
 fn find_column(header: [Text], column: Str, line: Size) -> Size {
   if header.count(name => name == column) > 1 {
@@ -106,13 +116,14 @@ fn find_column(header: [Text], column: Str, line: Size) -> Size {
 }
 
 fn Row.member(self, spacing: Spacing) -> Member {
+  // A name keeps its invisible characters, since some scripts need them to join letters.
   name = unicode.words(@name).join(" ")
   if name.is_blank() { fail Problem.blank_name }
   if name.char_list().any(c => c.is_unsafe_to_print()) { fail Problem.unprintable_name }
   if name_key(name).is_empty() { fail Problem.letterless_name }
 
-  platoon = Platoon.from_name(unicode.trim(@platoon).lower_ascii()) else fail Problem.bad_platoon
-  number = unicode.trim(@kelly_group).to_int() else fail Problem.bad_group(spacing)
+  platoon = Platoon.from_name(as_seen(@platoon).lower_ascii()) else fail Problem.bad_platoon
+  number = as_seen(@kelly_group).to_int() else fail Problem.bad_group(spacing)
   if not 1 <= number <= spacing { fail Problem.bad_group(spacing) }
   Member { name, pattern: Pattern { platoon, group: number, spacing } }
 }
@@ -120,7 +131,7 @@ fn Row.member(self, spacing: Spacing) -> Member {
 // Two spellings of one name have the same key, however they're spaced or punctuated.
 fn name_key(name: Str) -> Text {
   var letters = ""
-  for c in name.chars {
+  for c in as_seen(name).chars {
     if tells_names_apart(c) { letters.push_char(c) }
   }
 
@@ -128,9 +139,9 @@ fn name_key(name: Str) -> Text {
   unicode.name_key(letters).replace("ı", "i").replace("i\u{307}", "i")
 }
 
-// Only letters, their accents and numbers do, and only those that can be seen.
+// Only letters, their accents and numbers do.
 fn tells_names_apart(c: Char) -> Bool {
   // Unicode counts these as letters, but people type them for an apostrophe, as in Kaʻaihue.
-  if c is '\u{2b9}'..='\u{2bf}' or unicode.is_default_ignorable(c) { return false }
+  if c is '\u{2b9}'..='\u{2bf}' { return false }
   unicode.category(c).label[0] is 'L' | 'M' | 'N'
 }
