@@ -5,6 +5,9 @@
 - **What if the roster's kelly groups can't give even shifts?** The groups are the scheduler's choice, so we refuse the roster and say what's uneven. We never move a member to another group.
 - **Who states the spacing, and in what unit?** The scheduler does, counted in a platoon's own shifts. It's 9 unless they say otherwise, which is the widest that keeps the cap.
 - **When does a work period begin?** The first begins with the first shift, at shift change, so no shift is split between two periods.
+- **Should the rules be checked when a member changes group or platoon?** Each run sees one roster, so they aren't, and the calendar can be wrong with no warning. With a first shift of 2027-01-01, someone who moves from A9 to A1 on 2028-01-01 works 216 hours in P14, while both years' calendars say 192. Moving when P15 begins keeps the cap, but puts their kelly days one shift apart. Giving 2028-01-01 as a new first shift leaves platoon B only 24 hours off. To check these, the command would need the earlier roster and the date of the change.
+- **Should members be known by badge number?** They're known by name, so one person who's listed as both Ann Lee and "Lee, Ann", as both José and Jose, or with a look-alike letter from another alphabet, can be on two platoons and work 384 hours. A required badge column would stop that.
+- **May a cell run over several lines?** It may, as in any CSV file. So in a hand-typed roster, a ditto mark (`"`) at the end of two rows makes one quoted cell of all that's between them, and the second row's member is left out with no warning. Refusing such cells would stop that, but would also refuse a spreadsheet's two-line notes.
 
 ## Rules that must always hold
 1. Nobody works more than 204 hours in a 27-day work period.

@@ -31,7 +31,7 @@ Each month has a table like this for each platoon. P1 and P2 are the hours in th
 The pager is the one in `PAGER`, or else `less`. Output to a file or a pipe isn't paged. The exit code is 1 for a refused roster, 2 for a wrong command line or a file that can't be read, and 3 if the calendar couldn't be shown.
 
 ## What's proved
-These hold for every platoon, group and spacing, with shifts counted by number from the first:
+These hold for every platoon, group and spacing, with shifts counted by number from the first. They're about a member who is on the roster once, and stays in one platoon and group:
 - Nobody works more than 204 hours in a work period, or in any other 27 shift days in a row.
 - A member's hours in a period are 24 times the shifts that they work. The shifts and kelly days that are found for their own page are exactly theirs in that period.
 - A member's kelly days fall only on their own platoon's shifts, and they work all of its other shifts.
@@ -41,7 +41,7 @@ These hold for every platoon, group and spacing, with shifts counted by number f
 
 These hold for every roster:
 - A roster that's accepted has at least one member, and all of its members have the stated spacing.
-- It has no name twice. Telling which spellings are the same name is only tested.
+- It has no name twice. Telling which spellings are the same name is only tested, and one person under two different names isn't noticed.
 - A list of members becomes a schedule if, and only if, the numbers off on kelly days on any two shifts differ by one at most. A refusal gives the true sizes of two groups that differ by more.
 - A platoon's list has each of its members once, and nobody else. Their order is only tested.
 
@@ -51,7 +51,7 @@ These hold for every first shift and start date:
 - Each of the year's shifts is in exactly one month, the one that its date is in, and that month lists its work period.
 
 ## What's only tested
-The proofs stop before any text is written, and don't say that a member is read correctly from their row. So these are only tested:
+The proofs stop before any text is written, and don't say that every row of the roster is read, or read correctly. So these are only tested:
 - **The pages.** The tests read the whole printed calendar back, and hold it to the rules above: every month's grid and tables, the summary and every member's own page. They use generated rosters, spacings and dates. Written-out cases add a later year at every spacing, empty groups, empty platoons, groups of ten or eleven, and the years 0 and 9999.
 - **Reading the roster,** including that a good one is accepted, and the messages for a bad one.
 - **The command line,** the exit codes and the pager. One script runs a pager on a real terminal, and another runs a roster of 20,000.
