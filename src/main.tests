@@ -55,6 +55,17 @@ test "a roster that can't be used shows no calendar" with scenarios {
   })
 }
 
+test "a roster whose ditto marks join two rows shows no calendar" with scenarios {
+  roster = each(
+    "name,platoon,kelly_group,station\nAnn Lee,A,1,Central\nBob Ray,A,2,\"\nCy Dunn,A,3,\"\n",
+    "name,rank,platoon,kelly_group\nAnn Lee,Captain,A,1\nBob Ray,\",A,2\nCy Dunn,\",B,3\n",
+  )
+
+  with_roster(roster, () => {
+    expect run_kelly() == refusal(1, "line 3: a stray quote or a ditto mark may have joined rows")
+  })
+}
+
 test "a wrong command line exits with 2" with scenarios {
   with_roster("{header}Ann,A,1\n", () => {
     expect run_kelly("--spacing {each(1, 10)}")
