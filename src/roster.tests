@@ -1,3 +1,4 @@
+import random
 import unicode
 
 const header = "name,platoon,kelly_group\n"
@@ -170,4 +171,80 @@ test "a damaged roster is refused, or still fits the spacing" (at: u8, insert: T
   cut = Int(at) % text.size
   members = parse("{text[..cut]}{insert}{text[cut..]}", 5) catch _ { return }
   expect members.all(member => member.pattern.spacing == 5 and not member.name.is_blank())
+}
+
+// Returns a roster's cells, header first, with some ignored columns. The seed orders the columns.
+fn sheet(members: [Member], ignored_columns: Size, seed: Int) -> List<List<Text>> {
+  var rows: List<List<Text>> = [["name", "platoon", "kelly_group"]]
+  for Member { name, pattern } in members {
+    rows.push([name, pattern.platoon.letter, "{pattern.group}"])
+  }
+
+  for edit cells in rows {
+    cells.grow_by(ignored_columns, "other")
+    var rng = random.new(seed)
+    rng.shuffle(edit cells)
+  }
+
+  rows
+}
+
+fn members_in(groups: [(Platoon, Group)]) -> List<Member> {
+  var members = List<Member>()
+  for at, (platoon, group) in groups {
+    members.push(Member { name: "Member {at}", pattern: Pattern { platoon, group, spacing: 9 } })
+  }
+
+  members
+}
+
+// Writes the cells as someone would type them, with no quoting.
+fn typed(rows: [List<Text>]) -> Text { rows.map(cells => cells.join(",")).join("\n") }
+
+fn is_refused_or_has(text: Str, members: [Member]) -> Bool {
+  (parse(text, 9) catch _ { return true }) == members
+}
+
+type StrayQuote = ditto | before | after
+
+fn StrayQuote.put_in(self, edit cell: Text) {
+  cell = match self {
+    :ditto => "\""
+    :before => "\"{cell}"
+    :after => "{cell}\""
+  }
+}
+
+test "no two stray quotes lose a member, or give them another's platoon or group" {
+  members = members_in([(:a, 1), (:b, 2), (:c, 3)])
+  rows = sheet(members, ignored_columns: each(0..=2), seed: each(0..4))
+  (opening, closing) = (each(StrayQuote.ditto, :before), each(StrayQuote.ditto, :after))
+  width = rows[0].size
+  for second in 0..rows.size * width {
+    for first in 0..second {
+      var marked = copy rows
+      opening.put_in(edit marked[first / width][first % width])
+      closing.put_in(edit marked[second / width][second % width])
+      expect is_refused_or_has(typed(marked), members)
+    }
+  }
+}
+
+type IgnoredColumns = Int where 0 <= it <= 12
+
+test "no number of ditto marks loses a member, or gives them another's platoon or group" (
+  groups: List<(Platoon, Group)>,
+  ignored_columns: IgnoredColumns,
+  seed: Int,
+  runs: List<(u8, u8, u8)>,
+) {
+  members = members_in(groups)
+  var rows = sheet(members, ignored_columns, seed)
+  for (column, top, length) in runs {
+    for edit cells in rows[1 + Int(top) % rows.size..].first_items(length) {
+      StrayQuote.ditto.put_in(edit cells[Int(column) % cells.size])
+    }
+
+    expect is_refused_or_has(typed(rows), members)
+  }
 }
