@@ -20,6 +20,10 @@ The roster is a CSV file in UTF-8, with a row for each member. Other columns are
 
 A roster is refused if any two kelly groups, in any platoons, differ in size by more than one member. An empty group counts.
 
+Don't use ditto marks (`"`), since CSV reads all that's between two of them as one cell. To catch that, a roster is refused if a row, or the header, runs over several lines and its cells together hold at least as many commas as separate the header's cells: three, for four columns. Ignored columns count. This rule has two limits:
+- A real note of several lines with that many commas is refused too. Put it on one line, where it can have any number.
+- Joined rows with fewer commas look like a note, and a member can still be lost. That takes a line with the wrong number of cells, or stray quotes in both the header and the rows below.
+
 Each month has a table like this for each platoon. P1 and P2 are the hours in those work periods, 24 is a shift worked, and K is a kelly day.
 
                                 | Fr Mo Th Su We Sa Tu Fr Mo | Th Su
@@ -53,5 +57,5 @@ These hold for every first shift and start date:
 ## What's only tested
 The proofs stop before any text is written, and don't say that every row of the roster is read, or read correctly. So these are only tested:
 - **The pages.** The tests read the whole printed calendar back, and hold it to the rules above: every month's grid and tables, the summary and every member's own page. They use generated rosters, spacings and dates. Written-out cases add a later year at every spacing, empty groups, empty platoons, groups of ten or eleven, and the years 0 and 9999.
-- **Reading the roster,** including that a good one is accepted, and the messages for a bad one.
+- **Reading the roster,** including that a good one is accepted, and the messages for a bad one. Stray quotes are tried in every pair of cells of small rosters, and ditto marks in generated ones.
 - **The command line,** the exit codes and the pager. One script runs a pager on a real terminal, and another runs a roster of 20,000.

@@ -6,6 +6,7 @@ import ./schedule { Member }
 
 pub type Problem =
   | not_csv(csv.ErrorKind)
+  | joined_rows
   | missing_column(Text)
   | no_members
   | blank_name
@@ -22,6 +23,7 @@ data Row { name: Text, platoon: Text, kelly_group: Text }
 pub fn Invalid.message(self) -> Text {
   reason = match @problem {
     :not_csv(kind) => "{kind.message()}"
+    :joined_rows => "a stray quote or a ditto mark may have joined rows"
     :missing_column(name) => "the header has no {name} column"
     :no_members => "the header has no members below it"
     :blank_name => "the name is blank"
@@ -55,8 +57,13 @@ spec fn has_no_repeats(members: [Member]) -> Bool {
 fn read_members(text: Str, spacing: Spacing) -> List<Member> {
   // A `named_reader` would refuse a blank row that isn't as wide as the header.
   var rows = csv.reader(text, ',')
-  header = if next_filled_row(edit rows) { rows.row.map(column_name) } else { List<Text>() }
+  headings = if next_filled_row(edit rows) { rows.row } else { List<Text>() }
   header_line = rows.line
+  if may_be_joined(headings, headings.size) {
+    fail Invalid { line: header_line, problem: :joined_rows }
+  }
+
+  header = headings.map(column_name)
   name_at = find_column(header, "name", header_line)
   platoon_at = find_column(header, "platoon", header_line)
   group_at = find_column(header, "kelly_group", header_line)
@@ -68,6 +75,7 @@ fn read_members(text: Str, spacing: Spacing) -> List<Member> {
 
     line = rows.line
     cells = rows.row
+    if may_be_joined(cells, header.size) { fail Invalid { line, problem: :joined_rows } }
     if cells.size != header.size { fail Invalid { line, problem: :not_csv(:wrong_cell_count) } }
     row = Row { name: cells[name_at], platoon: cells[platoon_at], kelly_group: cells[group_at] }
     member = row.member(spacing) catch problem { fail Invalid { line, problem } }
@@ -93,6 +101,12 @@ fn next_filled_row(edit rows: csv.Reader) -> Bool {
   }
 
   false
+}
+
+// Two ditto marks are valid CSV for one cell that holds all the text between them. When that joins
+// two rows into one of the right width, a whole row's commas end up inside its cells.
+fn may_be_joined(cells: [Text], columns: Size) -> Bool {
+  cells.any(cell => cell.has('\n')) and cells.sum(cell => cell.count(",")) >= columns - 1
 }
 
 // Returns a cell as it looks in a spreadsheet: its words, one space apart, with nothing invisible.

@@ -248,3 +248,75 @@ test "no number of ditto marks loses a member, or gives them another's platoon o
     expect is_refused_or_has(typed(rows), members)
   }
 }
+
+fn joined_at(line: Int) -> Text {
+  "line {line}: a stray quote or a ditto mark may have joined rows"
+}
+
+const notes_header = "name,platoon,kelly_group,notes\n"
+
+test "joined rows are refused at the line where they begin" {
+  wide = "name,platoon,kelly_group,rank,station,unit\r\nAnn Lee,A,1,Driver,Central,E1\r\n\r\n"
+  expect refusal("{wide}Bob Ray,A,2,\",\",\"\r\nCy Dunn,A,3,\",\",\"\r\n") == joined_at(4)
+  expect refusal("{notes_header}Ann,A,1,\"Medic,\ndriver\"\nBob,A,2,\"\nCy,A,3,\"\n")
+    == joined_at(4)
+}
+
+test "a header that's joined to a row is refused, ahead of its other problems" {
+  joined = each(
+    "name,platoon,kelly_group,\"station\nAnn Lee,A,1,\"\nBob Ray,A,2,North\n",
+    "\"rank,name,platoon,kelly_group\n\",Ann Lee,A,1\n",
+    "name,name,\"kelly_group\nAnn Lee,A,\"\n",
+  )
+
+  expect refusal(joined) == joined_at(1)
+  expect refusal("\n,,\n{joined}") == joined_at(3)
+}
+
+test "joined rows come ahead of that row's other problems, and after an earlier row's" {
+  joined = each(
+    "Bob Ray,\",2\nCy Dunn,\",3\n",
+    "Bob Ray,A,\"\nCy Dunn,A,3\n\",x,y\n",
+    "\"Bob Ray,A,2\nCy Dunn,A,3\"\n",
+    "\"Ann,,\nLee\",A,2\n",
+  )
+
+  expect refusal("{header}Ann Lee,A,1\n{joined}Di,\"") == joined_at(3)
+  expect refusal("{header}Ann Lee,D,1\n{joined}") == "line 2: the platoon must be A, B or C"
+}
+
+test "a note of several lines needs fewer commas than the header has between its cells" {
+  expect refusal("{notes_header}Ann,A,1,\"Medic, driver, diver,\ninstructor\"\nBob,A,2,\n")
+    == joined_at(2)
+
+  roster = """
+    name,platoon,"Kelly
+    Group",notes
+    Ann,A,1,"Medic, driver,
+    instructor"
+    Bob,A,2,"Medic, driver, diver, pilot, instructor"
+    """
+
+  expect parse(roster, 9) == parse("{header}Ann,A,1\nBob,A,2\n", 9)
+}
+
+test "commas count in all of a row's cells, but only if it runs over several lines" {
+  members = members_in([(:b, 2)])
+  (columns, commas) = (each(6..=9), each(0..=9))
+  (row, gap) = (each(0, 1), each("\n", "\r\n", "\n\n\n", "\r", " "))
+  var rows = sheet(members, ignored_columns: columns - 6, seed: 0)
+  notes = [",".repeat(commas / 2), "a{gap}b", ",".repeat(commas - commas / 2)]
+  rows[row].append(notes.map(note => quoted(note)))
+  rows[1 - row].grow_to(columns, "")
+
+  if gap.has('\n') and commas >= columns - 1 {
+    expect refusal(typed(rows)) == joined_at(row + 1)
+  } else {
+    expect parse(typed(rows), 9) == members
+  }
+}
+
+test "a blank row of several lines isn't taken for joined rows" {
+  expect refusal("\"\n\"") == "line 1: the header has no name column"
+  expect refusal("\"\n\"\n{header}\"\n\",,\nAnn,A,1\n") == "accepted"
+}
