@@ -320,3 +320,39 @@ test "a blank row of several lines isn't taken for joined rows" {
   expect refusal("\"\n\"") == "line 1: the header has no name column"
   expect refusal("\"\n\"\n{header}\"\n\",,\nAnn,A,1\n") == "accepted"
 }
+
+test "a member whose first cell is blank isn't skipped" {
+  expect parse("rank,name,platoon,kelly_group\nCaptain,Ann,A,1\n,Bob,A,2\n", 9)
+    == parse("{header}Ann,A,1\nBob,A,2\n", 9)
+}
+
+test "a row with anything in it isn't skipped, whichever cell that's in" {
+  var rows = sheet(members_in([(:a, 1)]), ignored_columns: each(0..=3), seed: each(0..4))
+  var cells: List<Text> = List.filled(each(1..=7), "")
+  cells[each(0..cells.size)] = each("x", "0", "-", "#", quoted(","), quoted("\""))
+  rows.push(cells)
+  expect parse(typed(rows), 9) fails Invalid { line: 3, .. }
+}
+
+// What a spreadsheet's other columns might hold, including what looks like a comment or a heading.
+const remarks: List<Text> = ["", " ", "\u{a0}", "-", "#", "0", "\"", ",", "name", "A", "Member 0"]
+
+test "every member is read, whatever the columns' order and whatever the ignored ones hold" (
+  groups: List<(Platoon, Group)>,
+  ignored_columns: IgnoredColumns,
+  seed: Int,
+  drawn: List<Text>,
+) {
+  members = members_in([(Platoon.a, Group(1))] + groups)
+  var rows = sheet(members, ignored_columns, seed), rng = random.new(seed)
+
+  // Each row stays on one line, so it may have any number of commas.
+  contents = remarks + drawn.map(text => text.replace("\n", " "))
+  for edit cells in rows[1..] {
+    for edit cell in cells {
+      if cell == "other" { cell = quoted(contents[rng.below(contents.size)]) }
+    }
+  }
+
+  expect parse(typed(rows), 9) == members
+}
