@@ -45,6 +45,7 @@ These hold for every platoon, group and spacing, with shifts counted by number f
 
 These hold for every roster:
 - A roster that's accepted has at least one member, and all of its members have the stated spacing.
+- Every row below its header becomes one member, in order, with that row's name, platoon and kelly group. A row is skipped only if all of its cells are blank. This is about rows as CSV defines them, so catching those that ditto marks have joined is only tested. So is reading a single heading or cell as it looks, which decides what's blank.
 - It has no name twice. Telling which spellings are the same name is only tested, and one person under two different names isn't noticed.
 - A list of members becomes a schedule if, and only if, the numbers off on kelly days on any two shifts differ by one at most. A refusal gives the true sizes of two groups that differ by more.
 - A platoon's list has each of its members once, and nobody else. Their order is only tested.
@@ -55,7 +56,7 @@ These hold for every first shift and start date:
 - Each of the year's shifts is in exactly one month, the one that its date is in, and that month lists its work period.
 
 ## What's only tested
-The proofs stop before any text is written, and don't say that every row of the roster is read, or read correctly. So these are only tested:
+The proofs stop before any text is written, and don't say which rosters are refused. So these are only tested:
 - **The pages.** The tests read the whole printed calendar back, and hold it to the rules above: every month's grid and tables, the summary and every member's own page. They use generated rosters, spacings and dates. Written-out cases add a later year at every spacing, empty groups, empty platoons, groups of ten or eleven, and the years 0 and 9999.
-- **Reading the roster,** including that a good one is accepted, and the messages for a bad one. Stray quotes are tried in every pair of cells of small rosters, and ditto marks in generated ones.
+- **Reading the roster,** including that a good one is accepted, the rule about joined rows, and the messages for a bad one. Stray quotes are tried in every pair of cells of small rosters, and ditto marks in generated ones.
 - **The command line,** the exit codes and the pager. One script runs a pager on a real terminal, and another runs a roster of 20,000.

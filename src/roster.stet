@@ -40,6 +40,10 @@ pub fn Invalid.message(self) -> Text {
 pub fn parse(text: Str, spacing: Spacing) -> List<Member> {
   claim if succeeds { not result.is_empty() and has_no_repeats(result) }
   claim if succeeds {
+    has_every_row(result, filled_rows(csv.without_bom(text, true)))
+  }
+
+  claim if succeeds {
     every member in result { member.pattern.spacing == spacing }
   }
 
@@ -54,7 +58,67 @@ spec fn has_no_repeats(members: [Member]) -> Bool {
   }
 }
 
+// The CSV library's claims give a row's cells as bytes.
+type Cells = List<List<u8>>
+
+// Every cell of a real roster is text, but a proof's bytes could be anything.
+spec fn text_of(cell: [u8]) -> Str {
+  claim result.size <= Size.max_items()
+
+  if cell.size <= Size.max_items() { cell.utf8() else "" } else { "" }
+}
+
+// A row is left out only if all of its cells are blank. This says so apart from `next_filled_row`,
+// so that a slip there can't change the rule too.
+spec fn filled_rows(text: [u8]) -> List<Cells> {
+  csv.table_of(text, ',').filter(cells => not is_blank_row(cells))
+}
+
+spec fn is_blank_row(cells: Cells) -> Bool {
+  every cell in cells { as_seen(text_of(cell)).is_empty() }
+}
+
+// The first row is the header, and the members are all of the others, in order.
+spec fn has_every_row(members: [Member], rows: [Cells]) -> Bool {
+  rows.size == 1 + members.size and has_first_rows(members, rows)
+}
+
+spec fn has_first_rows(members: [Member], rows: [Cells]) -> Bool {
+  members.size < rows.size
+    and every at, member in members { is_own_row(member, rows[1 + at], rows[0]) }
+}
+
+spec fn is_own_row(member: Member, cells: Cells, headings: Cells) -> Bool {
+  opaque
+  name = cell_under("name", cells, headings)
+  platoon = cell_under("platoon", cells, headings)
+  group = cell_under("kelly_group", cells, headings)
+  is_read_from(member, name, platoon, group)
+}
+
+spec fn cell_under(column: Str, cells: Cells, headings: Cells) -> [u8] {
+  if column_at(column, headings) is some(at) and at < cells.size { cells[at] } else { [] }
+}
+
+spec fn column_at(column: Str, headings: Cells) -> Int? {
+  headings.find_where(heading => column_name(text_of(heading)) == column)
+}
+
+spec fn is_read_from(member: Member, name: [u8], platoon: [u8], group: [u8]) -> Bool {
+  member.name == one_spaced(text_of(name))
+    and member.pattern.platoon.name == as_seen(text_of(platoon)).lower_ascii()
+    and member.pattern.group == as_seen(text_of(group)).to_int()
+}
+
 fn read_members(text: Str, spacing: Spacing) -> List<Member> {
+  spec file_rows = filled_rows(csv.without_bom(text, true))
+  claim if succeeds { not result.is_empty() and has_no_repeats(result) }
+  claim if succeeds {
+    every member in result { member.pattern.spacing == spacing }
+  }
+
+  claim if succeeds { has_every_row(result, file_rows) }
+
   // A `named_reader` would refuse a blank row that isn't as wide as the header.
   var rows = csv.reader(text, ',')
   headings = if next_filled_row(edit rows) { rows.row } else { List<Text>() }
@@ -67,11 +131,20 @@ fn read_members(text: Str, spacing: Spacing) -> List<Member> {
   name_at = find_column(header, "name", header_line)
   platoon_at = find_column(header, "platoon", header_line)
   group_at = find_column(header, "kelly_group", header_line)
+  prove file_rows.size > 0 and file_rows[0].size == header.size
+  prove every at in 0..header.size { header[at] == column_name(text_of(file_rows[0][at])) }
+  prove column_at("name", file_rows[0]) == name_at
+  prove column_at("platoon", file_rows[0]) == platoon_at
+  prove column_at("kelly_group", file_rows[0]) == group_at
 
   var members = List<Member>(), line_of_name = Map<Text, Size>()
   while next_filled_row(edit rows) {
     invariant every member in members { line_of_name.has(name_key(member.name)) }
     invariant has_no_repeats(members)
+    invariant every member in members { member.pattern.spacing == spacing }
+    invariant is_plain_csv(rows)
+    invariant has_first_rows(members, file_rows)
+      and filled_rows(rows.remaining()) == file_rows[1 + members.size..]
 
     line = rows.line
     cells = rows.row
@@ -79,6 +152,11 @@ fn read_members(text: Str, spacing: Spacing) -> List<Member> {
     if cells.size != header.size { fail Invalid { line, problem: :not_csv(:wrong_cell_count) } }
     row = Row { name: cells[name_at], platoon: cells[platoon_at], kelly_group: cells[group_at] }
     member = row.member(spacing) catch problem { fail Invalid { line, problem } }
+
+    spec own = file_rows[1 + members.size]
+    prove own.size == cells.size
+    prove is_read_from(member, own[name_at], own[platoon_at], own[group_at])
+    prove is_own_row(member, own, file_rows[0])
 
     // Someone who's listed twice could work two platoons' shifts, far over the cap.
     key = name_key(member.name)
@@ -94,9 +172,26 @@ fn read_members(text: Str, spacing: Spacing) -> List<Member> {
   members
 }
 
+// The reader splits its text as `filled_rows` does.
+spec fn is_plain_csv(rows: csv.Reader) -> Bool {
+  rows.separator_byte() == ',' and not rows.is_exact()
+}
+
 // Skips blank rows, which a spreadsheet saves as `,,`. Returns false at the end of the file.
 fn next_filled_row(edit rows: csv.Reader) -> Bool {
+  proved require is_plain_csv(rows)
+
+  claim is_plain_csv(rows)
+  spec ahead = filled_rows((old rows).remaining())
+  claim if succeeds { result == (ahead.size > 0) }
+  claim if succeeds and result {
+    csv.has_same_cells([rows.row], ahead[..1]) and filled_rows(rows.remaining()) == ahead[1..]
+  }
+
   while rows.next() {
+    invariant is_plain_csv(rows)
+    invariant filled_rows(rows.remaining()) == ahead
+
     if not rows.row.all(cell => as_seen(cell).is_empty()) { return true }
   }
 
@@ -116,8 +211,10 @@ fn as_seen(cell: Str) -> Text {
     if not unicode.is_default_ignorable(c) { visible.push_char(c) }
   }
 
-  unicode.words(visible).join(" ")
+  one_spaced(visible)
 }
+
+fn one_spaced(text: Str) -> Text { unicode.words(text).join(" ") }
 
 fn column_name(heading: Str) -> Text { as_seen(heading).lower_ascii().replace(" ", "_") }
 
@@ -130,8 +227,11 @@ fn find_column(header: [Text], column: Str, line: Size) -> Size {
 }
 
 fn Row.member(self, spacing: Spacing) -> Member {
+  claim if succeeds { is_read_from(result, @name, @platoon, @kelly_group) }
+  claim if succeeds { result.pattern.spacing == spacing }
+
   // A name keeps its invisible characters, since some scripts need them to join letters.
-  name = unicode.words(@name).join(" ")
+  name = one_spaced(@name)
   if name.is_blank() { fail Problem.blank_name }
   if name.char_list().any(c => c.is_unsafe_to_print()) { fail Problem.unprintable_name }
   if name_key(name).is_empty() { fail Problem.letterless_name }
