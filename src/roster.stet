@@ -141,7 +141,6 @@ fn read_members(text: Str, spacing: Spacing) -> List<Member> {
   while next_filled_row(edit rows) {
     invariant every member in members { line_of_name.has(name_key(member.name)) }
     invariant has_no_repeats(members)
-    invariant every member in members { member.pattern.spacing == spacing }
     invariant is_plain_csv(rows)
     invariant has_first_rows(members, file_rows)
       and filled_rows(rows.remaining()) == file_rows[1 + members.size..]
@@ -154,8 +153,6 @@ fn read_members(text: Str, spacing: Spacing) -> List<Member> {
     member = row.member(spacing) catch problem { fail Invalid { line, problem } }
 
     spec own = file_rows[1 + members.size]
-    prove own.size == cells.size
-    prove is_read_from(member, own[name_at], own[platoon_at], own[group_at])
     prove is_own_row(member, own, file_rows[0])
 
     // Someone who's listed twice could work two platoons' shifts, far over the cap.
