@@ -66,6 +66,22 @@ test "a roster whose ditto marks join two rows shows no calendar" with scenarios
   })
 }
 
+test "what's in the ignored columns doesn't change the calendar" with scenarios {
+  roster = each(
+    "rank,name,platoon,kelly_group\nCaptain,Ann,A,1\n,Bob,A,2\n",
+    "name,platoon,\"Kelly\nGroup\",notes\nAnn,A,1,\"Medic, driver,\ninstructor\"\n"
+      + "Bob,A,2,\"Medic, driver, diver, pilot, instructor\"\n",
+  )
+
+  with_roster("{header}Ann,A,1\nBob,A,2\n", () => {
+    plain = run_kelly()
+    expect plain.stdout.contains("\nAnn, platoon A, kelly group 1\n")
+    expect plain.stdout.contains("\nBob, platoon A, kelly group 2\n")
+    scenarios.write_file("roster.csv", roster)
+    expect run_kelly() == plain
+  })
+}
+
 test "a wrong command line exits with 2" with scenarios {
   with_roster("{header}Ann,A,1\n", () => {
     expect run_kelly("--spacing {each(1, 10)}")
