@@ -34,6 +34,10 @@ Each month has a table like this for each platoon. P1 and P2 are the hours in th
 
 The pager is the one in `PAGER`, or else `less`. Output to a file or a pipe isn't paged. The exit code is 1 for a refused roster, 2 for a wrong command line or a file that can't be read, and 3 if the calendar couldn't be shown.
 
+## What one roster can't show
+- **One person under two different names.** Members are known by name, so someone who's listed as both Ann Lee and "Lee, Ann", or as both José and Jose, can be on two platoons and work 384 hours in a period.
+- **A change of a member's group or platoon, or of the first shift.** Check the work period of the change by hand. With a first shift of 2027-01-01, someone who moves from A9 to A1 on 2028-01-01 works 216 hours in P14, while both years' calendars say 192.
+
 ## What's proved
 These hold for every platoon, group and spacing, with shifts counted by number from the first. They're about a member who is on the roster once, and stays in one platoon and group:
 - Nobody works more than 204 hours in a work period, or in any other 27 shift days in a row.
