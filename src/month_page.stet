@@ -72,7 +72,8 @@ fn day_cells(shifts: [Shift], cell: fn(Shift) -> Text) -> List<Text> {
 }
 
 table mark(duty: Duty) -> Str {
-  :working   => "24"
-  :kelly_day => "K"
-  :off       => ""
+  :working        => "24"
+  :kelly_day      => "K"
+  :transition_day => "T"
+  :off            => ""
 }

@@ -24,7 +24,8 @@ pub table Platoon | letter: Str | first_shift: Shift {
   c               | "C"         | 2
 }
 
-pub type Duty = working | kelly_day | off
+// A transition day is a shift that a member sits out after a change, and a Pattern alone has none.
+pub type Duty = working | kelly_day | transition_day | off
 
 // All that decides which days a member works.
 pub data Pattern { platoon: Platoon, group: Group, spacing: Spacing } where group <= spacing
@@ -45,6 +46,7 @@ pub fn group_off(shift: Shift, spacing: Spacing) -> Group { shift / platoon_coun
 pub fn Pattern.duty(self, shift: Shift) -> Duty {
   // A member works their own platoon's shifts or has a kelly day, and is off on all the others.
   claim (result is :working | :kelly_day) == (shift % 3 == @platoon.first_shift)
+  claim result is not :transition_day
 
   if platoon_on(shift) != @platoon { return :off }
   if group_off(shift, @spacing) == @group { :kelly_day } else { :working }

@@ -5,6 +5,7 @@ fn first_days(pattern: Pattern, days: Size) -> Text {
     drawing.add(match pattern.duty(shift) {
       :working => "W"
       :kelly_day => "K"
+      :transition_day => "T"
       :off => "."
     })
   }

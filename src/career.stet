@@ -1,0 +1,107 @@
+// One member's duty on every shift, through their joins, moves and leaves.
+import ./rotation { Duty, Pattern, Period, Shift, period_days, shift_hours }
+
+const cap_hours = 204
+const rest_days = 2
+
+// A shift that falls on a date. No two dates are further apart than this.
+pub type DatedShift = Int where 0 <= it <= 7_000_000
+
+pub type Action = join(Pattern) | move(Pattern) | leave
+
+// It takes effect as its shift begins. The line is the one that it has in the changes file.
+pub data Change { shift: DatedShift, action: Action, line: Size }
+
+pub fn Change.pattern(self) -> Pattern? {
+  match @action {
+    :join(pattern) | :move(pattern) => pattern
+    :leave => none
+  }
+}
+
+// The groups that a member is in over time. A newcomer has no start, which comes from the roster.
+pub type History {
+  pub readonly name: Text,
+  pub readonly start: Pattern?,
+  pub readonly changes: List<Change> = [],
+}
+  claim every later in 0..@changes.size, earlier in 0..later {
+    @changes[earlier].shift <= @changes[later].shift
+  }
+
+pub type Misfit = already_member | not_member | same_group
+
+pub fn History.new(name: Str, start: Pattern?) -> History { History { name, start } }
+
+// Changes have to be added in date order.
+pub fn History.add(edit self, change: Change) {
+  proved require every earlier in @changes { earlier.shift <= change.shift }
+
+  match (@pattern_on(change.shift), change.action) {
+    (some(_), :join(_)) => fail Misfit.already_member
+    (none, :move(_) | :leave) => fail Misfit.not_member
+    (some(current), :move(next)) if next == current => fail Misfit.same_group
+    else => @changes.push(change)
+  }
+}
+
+// Returns none if they aren't a member on that shift.
+pub fn History.pattern_on(self, shift: Shift) -> Pattern? {
+  made = @changes.partition_point(change => change.shift <= shift)
+  if made == 0 { @start } else { @changes[made - 1].pattern() }
+}
+
+// The duty of the group that they're in, before any transition days.
+fn History.group_duty(self, shift: Shift) -> Duty { @pattern_on(shift)?.duty(shift) else :off }
+
+// Returns the shifts in the 27 days from each change, in order. On any other, the member has been
+// in one group for all the days that the rules look back on, and one group alone keeps the rules.
+fn History.unsettled_shifts(self) -> List<Shift> {
+  var shifts = List<Shift>(), done: Shift = 0
+  for change in @changes {
+    for shift in max(done, change.shift)..change.shift + period_days { shifts.push(shift) }
+    done = change.shift + period_days
+  }
+
+  shifts
+}
+
+// A history, with the transition days that it calls for.
+pub type Career { pub readonly history: History, pub readonly transition_days: Set<Shift> }
+
+pub fn Career.new(take history: History) -> Career {
+  var days = Set<Shift>()
+  for shift in history.unsettled_shifts() {
+    if history.group_duty(shift) is :working and must_rest(history, days, shift) { days.add(shift) }
+  }
+
+  Career { history, transition_days: days }
+}
+
+// Says whether working this shift would break a rule, given the transition days before it.
+fn must_rest(history: History, days: Set<Shift>, shift: Shift) -> Bool {
+  period_start = rotation.period_start(rotation.period_of(shift))
+  hours_worked(history, days, max(shift - rest_days, 0), shift) > 0
+    or hours_worked(history, days, period_start, shift) + shift_hours > cap_hours
+}
+
+fn hours_worked(history: History, days: Set<Shift>, from: Shift, until: Int) -> Int {
+  var hours = 0
+  for shift in from..until {
+    if duty_with(history, days, shift) is :working { hours += shift_hours }
+  }
+
+  hours
+}
+
+fn duty_with(history: History, days: Set<Shift>, shift: Shift) -> Duty {
+  duty = history.group_duty(shift)
+  if duty is :working and days.has(shift) { :transition_day } else { duty }
+}
+
+pub fn Career.duty(self, shift: Shift) -> Duty { duty_with(@history, @transition_days, shift) }
+
+pub fn Career.hours(self, period: Period) -> Int {
+  start = rotation.period_start(period)
+  hours_worked(@history, @transition_days, start, start + period_days)
+}
