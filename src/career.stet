@@ -69,13 +69,36 @@ fn History.unsettled_shifts(self) -> List<Shift> {
 // A history, with the transition days that it calls for.
 pub type Career { pub readonly history: History, pub readonly transition_days: Set<Shift> }
 
+// Two kelly days that are closer than the spacing, and the line of the change that led to the
+// later.
+pub data TooClose { line: Size, earlier: Shift, later: Shift }
+
 pub fn Career.new(take history: History) -> Career {
+  unsettled = history.unsettled_shifts()
+  for later in unsettled {
+    if history.kelly_day_too_soon_before(later) is some(earlier) {
+      cause = history.changes.last_where(change => change.shift <= later)
+      fail TooClose { line: cause?.line else panic("a change unsettled it"), earlier, later }
+    }
+  }
+
   var days = Set<Shift>()
-  for shift in history.unsettled_shifts() {
+  for shift in unsettled {
     if history.group_duty(shift) is :working and must_rest(history, days, shift) { days.add(shift) }
   }
 
   Career { history, transition_days: days }
+}
+
+// If this shift is a kelly day, returns an earlier one that's closer to it than the spacing.
+fn History.kelly_day_too_soon_before(self, shift: Shift) -> Shift? {
+  pattern = try @pattern_on(shift)
+  if pattern.duty(shift) is not :kelly_day { return none }
+  for earlier in max(shift - rotation.platoon_count * pattern.spacing + 1, 0)..shift {
+    if @group_duty(earlier) is :kelly_day { return earlier }
+  }
+
+  none
 }
 
 // Says whether working this shift would break a rule, given the transition days before it.

@@ -38,7 +38,7 @@ test "a shift that would come under 48 hours after the last is a transition day"
 test "rest counts from the last shift that was really worked" {
   twice = career(at(:a, 9), [(4, :move(at(:b, 9))), (5, :move(at(:a, 9)))])
   expect twice.drawn(0, 10) == "W..WT.W..W"
-  expect career(at(:a, 2), [(4, :move(at(:b, 9)))]).drawn(0, 8) == "W..KW..W"
+  expect career(at(:a, 2), [(4, :move(at(:b, 9))), (8, :leave)]).drawn(0, 8) == "W..KW..W"
 }
 
 test "rest counts across a leave, and across the end of a period" {
@@ -66,4 +66,43 @@ test "a change has to fit what the member is by then" {
   action = each(Action.leave, :move(at(:a, 1)))
   expect career(none, [(5, action)]) fails :not_member
   expect career(at(:a, 1), [(4, :leave), (5, action)]) fails :not_member
+}
+
+test "kelly days may be 27 days apart at a spacing of 9, but not 26" {
+  expect career(at(:b, 1), [(2, :move(at(:a, 1)))]) fails TooClose {
+    line: 2,
+    earlier: 1,
+    later: 27,
+  }
+
+  expect career(at(:a, 1), [(2, :move(at(:b, 1)))]).duty(28) is :kelly_day
+  back_again = career(at(:a, 1), [(1, :leave), (27, :join(at(:a, 1)))])
+  expect back_again.duty(0) is :kelly_day and back_again.duty(27) is :kelly_day
+}
+
+test "a closer spacing allows closer kelly days" {
+  (a1, b1) = (Pattern { ..at(:a, 1), spacing: 2 }, Pattern { ..at(:b, 1), spacing: 2 })
+  expect career(b1, [(2, :move(a1))]) fails TooClose { line: 2, earlier: 1, later: 6 }
+  expect career(a1, [(2, :move(b1))]).drawn(0, 8) == "K...W..K"
+}
+
+test "a kelly day from before a leave, or from several groups ago, still counts" {
+  between = each(Action.leave, :move(at(:b, 9)))
+  last = if between is :leave { Action.join(at(:c, 5)) } else { :move(at(:c, 5)) }
+  expect career(at(:a, 1), [(1, between), (9, last), (20, :leave)]) fails TooClose {
+    line: 3,
+    earlier: 0,
+    later: 14,
+  }
+}
+
+test "a kelly day that the member never has isn't too close" {
+  expect career(at(:a, 1), [(1, :move(at(:a, 3))), (6, :leave)]).drawn(0, 7) == "K..W..."
+  expect career(at(:a, 1), [(1, :move(at(:a, 3))), (7, :leave)]) fails TooClose {
+    line: 2,
+    earlier: 0,
+    later: 6,
+  }
+
+  expect career(at(:a, 1), [(0, :move(at(:a, 3)))]).drawn(0, 7) == "W..W..K"
 }
