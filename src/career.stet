@@ -69,8 +69,7 @@ fn History.unsettled_shifts(self) -> List<Shift> {
 // A history, with the transition days that it calls for.
 pub type Career { pub readonly history: History, pub readonly transition_days: Set<Shift> }
 
-// Two kelly days that are closer than the spacing, and the line of the change that led to the
-// later.
+// Two kelly days that are closer than the spacing. The line is of the last change before the later.
 pub data TooClose { line: Size, earlier: Shift, later: Shift }
 
 pub fn Career.new(take history: History) -> Career {

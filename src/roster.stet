@@ -1,4 +1,4 @@
-// Reads the roster, a CSV file with a row for each member.
+// Reads the roster, a CSV file with a row for each member. The changes are read by the same rules.
 import csv
 import unicode
 import ./rotation { Group, Pattern, Platoon, Spacing }
@@ -119,15 +119,9 @@ fn read_members(text: Str, spacing: Spacing) -> List<Member> {
 
   claim if succeeds { has_every_row(result, file_rows) }
 
-  // A `named_reader` would refuse a blank row that isn't as wide as the header.
   var rows = csv.reader(text, ',')
-  headings = if next_filled_row(edit rows) { rows.row } else { List<Text>() }
+  header = read_header(edit rows)
   header_line = rows.line
-  if may_be_joined(headings, headings.size) {
-    fail Invalid { line: header_line, problem: :joined_rows }
-  }
-
-  header = headings.map(column_name)
   name_at = find_column(header, "name", header_line)
   platoon_at = find_column(header, "platoon", header_line)
   group_at = find_column(header, "kelly_group", header_line)
@@ -147,8 +141,7 @@ fn read_members(text: Str, spacing: Spacing) -> List<Member> {
 
     line = rows.line
     cells = rows.row
-    if may_be_joined(cells, header.size) { fail Invalid { line, problem: :joined_rows } }
-    if cells.size != header.size { fail Invalid { line, problem: :not_csv(:wrong_cell_count) } }
+    check_shape(cells, header.size, line)
     row = Row { name: cells[name_at], platoon: cells[platoon_at], kelly_group: cells[group_at] }
     member = row.member(spacing) catch problem { fail Invalid { line, problem } }
 
@@ -170,12 +163,26 @@ fn read_members(text: Str, spacing: Spacing) -> List<Member> {
 }
 
 // The reader splits its text as `filled_rows` does.
-spec fn is_plain_csv(rows: csv.Reader) -> Bool {
+pub spec fn is_plain_csv(rows: csv.Reader) -> Bool {
   rows.separator_byte() == ',' and not rows.is_exact()
 }
 
+// Returns the columns' names. A `named_reader` would refuse a blank row that isn't as wide as this.
+pub fn read_header(edit rows: csv.Reader) -> List<Text> {
+  proved require is_plain_csv(rows)
+
+  headings = if next_filled_row(edit rows) { rows.row } else { List<Text>() }
+  check_shape(headings, headings.size, rows.line)
+  headings.map(column_name)
+}
+
+pub fn check_shape(cells: [Text], columns: Size, line: Size) {
+  if may_be_joined(cells, columns) { fail Invalid { line, problem: :joined_rows } }
+  if cells.size != columns { fail Invalid { line, problem: :not_csv(:wrong_cell_count) } }
+}
+
 // Skips blank rows, which a spreadsheet saves as `,,`. Returns false at the end of the file.
-fn next_filled_row(edit rows: csv.Reader) -> Bool {
+pub fn next_filled_row(edit rows: csv.Reader) -> Bool {
   proved require is_plain_csv(rows)
 
   claim is_plain_csv(rows)
@@ -202,7 +209,7 @@ fn may_be_joined(cells: [Text], columns: Size) -> Bool {
 }
 
 // Returns a cell as it looks in a spreadsheet: its words, one space apart, with nothing invisible.
-fn as_seen(cell: Str) -> Text {
+pub fn as_seen(cell: Str) -> Text {
   var visible = ""
   for c in cell.chars {
     if not unicode.is_default_ignorable(c) { visible.push_char(c) }
@@ -215,7 +222,7 @@ fn one_spaced(text: Str) -> Text { unicode.words(text).join(" ") }
 
 fn column_name(heading: Str) -> Text { as_seen(heading).lower_ascii().replace(" ", "_") }
 
-fn find_column(header: [Text], column: Str, line: Size) -> Size {
+pub fn find_column(header: [Text], column: Str, line: Size) -> Size {
   if header.count(name => name == column) > 1 {
     fail Invalid { line, problem: :not_csv(:duplicate_column) }
   }
@@ -227,20 +234,27 @@ fn Row.member(self, spacing: Spacing) -> Member {
   claim if succeeds { is_read_from(result, @name, @platoon, @kelly_group) }
   claim if succeeds { result.pattern.spacing == spacing }
 
+  Member { name: read_name(@name), pattern: read_pattern(@platoon, @kelly_group, spacing) }
+}
+
+pub fn read_name(cell: Str) -> Text {
   // A name keeps its invisible characters, since some scripts need them to join letters.
-  name = one_spaced(@name)
+  name = one_spaced(cell)
   if name.is_blank() { fail Problem.blank_name }
   if name.char_list().any(c => c.is_unsafe_to_print()) { fail Problem.unprintable_name }
   if name_key(name).is_empty() { fail Problem.letterless_name }
+  name
+}
 
-  platoon = Platoon.from_name(as_seen(@platoon).lower_ascii()) else fail Problem.bad_platoon
-  number = as_seen(@kelly_group).to_int() else fail Problem.bad_group(spacing)
+pub fn read_pattern(platoon_cell: Str, group_cell: Str, spacing: Spacing) -> Pattern {
+  platoon = Platoon.from_name(as_seen(platoon_cell).lower_ascii()) else fail Problem.bad_platoon
+  number = as_seen(group_cell).to_int() else fail Problem.bad_group(spacing)
   if not 1 <= number <= spacing { fail Problem.bad_group(spacing) }
-  Member { name, pattern: Pattern { platoon, group: number, spacing } }
+  Pattern { platoon, group: number, spacing }
 }
 
 // Two spellings of one name have the same key, however they're spaced or punctuated.
-fn name_key(name: Str) -> Text {
+pub fn name_key(name: Str) -> Text {
   var letters = ""
   for c in as_seen(name).chars {
     if tells_names_apart(c) { letters.push_char(c) }
