@@ -1,0 +1,88 @@
+import ./rotation { Group, Pattern, Platoon }
+
+const header = "date,name,change,platoon,kelly_group\n"
+const new_year = Date { year: 2027, month: 1, day: 1 }
+
+fn at(platoon: Platoon, group: Group) -> Pattern { Pattern { platoon, group, spacing: 9 } }
+
+fn refusal(text: Str, spacing: Spacing = 9) -> Text {
+  _ = parse(text, new_year, spacing) catch e { return e.message() }
+  "accepted"
+}
+
+test "each row becomes a change, on its date's shift" {
+  rows = "2027-03-03,Ann Lee,move,A,1\n2027-01-01,Cy Dunn,leave,,\n2028-01-01,Eve Park,join,B,4\n"
+  expect parse("{header}{rows}", new_year, 9) == [
+    Entry { name: "Ann Lee", change: Change { shift: 61, action: :move(at(:a, 1)), line: 2 } },
+    Entry { name: "Cy Dunn", change: Change { shift: 0, action: :leave, line: 3 } },
+    Entry { name: "Eve Park", change: Change { shift: 365, action: :join(at(:b, 4)), line: 4 } },
+  ]
+}
+
+test "a spreadsheet's export of changes is read as it looks" {
+  export = "\u{feff},,\r\nKelly Group,why, NAME ,Change,PLATOON,Date\r\n"
+    + " 3 ,\"Hired,\r\nat last\", Ann  Lee , JOIN\u{200b}, b ,\u{a0}2027-01-02 \r\n ,\r\n"
+    + "\u{a0},,Bo,Leave, \u{200b},2027-01-03"
+  expect parse(export, new_year, 9) == [
+    Entry { name: "Ann Lee", change: Change { shift: 1, action: :join(at(:b, 3)), line: 3 } },
+    Entry { name: "Bo", change: Change { shift: 2, action: :leave, line: 6 } },
+  ]
+}
+
+test "the changes need each of their columns once, but no rows" {
+  expect parse(header, new_year, 9) == []
+  expect refusal("") == "line 1: the header has no date column"
+  column = each("date", "name", "change", "platoon", "kelly_group")
+  expect refusal("\n{header.replace(column, "other")}")
+    == "line 2: the header has no {column} column"
+  expect refusal("{column},{header}") == "line 1: two columns have the same name"
+}
+
+test "a bad cell is refused with its line" {
+  (row, reason) = each(
+    ("2026-12-31,Bo,leave,,", "the date is before the first shift"),
+    ("2027-03-03, ,leave,,", "the name is blank"),
+    ("2027-03-03,-,leave,,", "the name has no letter or digit in it"),
+    ("2027-03-03,Bo\u{1b},leave,,", "the name has a control character in it"),
+    ("2027-03-03,Bo,retire,,", "the change must be join, move or leave"),
+    ("2027-03-03,Bo,,A,1", "the change must be join, move or leave"),
+    ("2027-03-03,Bo,move,,1", "the platoon must be A, B or C"),
+    ("2027-03-03,Bo,join,A,", "the kelly group must be from 1 to 7, which is the spacing"),
+    ("2027-03-03,Bo,move,A,8", "the kelly group must be from 1 to 7, which is the spacing"),
+    ("2027-03-03,Bo,leave,A,", "a leave can't have a platoon or a kelly group"),
+    ("2027-03-03,Bo,leave,,1", "a leave can't have a platoon or a kelly group"),
+    ("2027-03-03,\"Bo,leave,,", "a quote isn't closed"),
+  )
+
+  expect refusal("{header}2027-01-01,Ann,leave,,\n\n{row}\n", 7) == "line 4: {reason}"
+}
+
+test "a date has to be a real one, in one form" {
+  date = each("", "2027-02-29", "3/3/2027", "2027-3-3", "2027-03-03 08:00", "10000-01-01")
+  expect refusal("{header}{date},Bo,leave,,\n")
+    == "line 2: the date must be a real one, written like 2027-03-03"
+}
+
+test "a row of changes needs the header's width, and can't be joined to another" {
+  expect parse("{header}2027-03-03,Bo,leave{each("", ",,,")}\n", new_year, 9) fails Invalid {
+    line: 2,
+    problem: :against_roster_rules(:not_csv(:wrong_cell_count)),
+  }
+
+  expect refusal("{header}2027-03-03,Bo,move,\",1\n2027-03-03,Cy,move,\",2\n")
+    == "line 2: a stray quote or a ditto mark may have joined rows"
+}
+
+test "a member has one change on a date, however their name is typed" {
+  first = "{header}2027-05-05,Bob Ray,join,B,5\n2027-05-06,Bob Ray,leave,,\n2027-05-05,Al,leave,,\n"
+  expect refusal(first) == "accepted"
+  expect refusal("{first}2027-05-05,BOB-RAY,leave,,\n")
+    == "line 5: this member already has a change that day, on line 2"
+}
+
+test "damaged changes are refused, or still fit the spacing" (position: u8, insert: Text) {
+  text = "{header}2027-03-03,Ann,move,A,1\n2027-06-01,\"Ng, Al\",leave,,\n"
+  cut = Int(position) % text.size
+  entries = parse("{text[..cut]}{insert}{text[cut..]}", new_year, 5) catch _ { return }
+  expect entries.all(entry => (entry.change.pattern()?.spacing else 5) == 5)
+}
