@@ -1,9 +1,10 @@
-// Reads the changes, a CSV file with a row for each join, move or leave.
+// Reads the changes, a CSV file with a row for each join, move or leave, and applies them.
 import csv
 import time { Date }
-import ./career { Action, Change }
+import ./career { Action, Career, Change, History }
 import ./roster { as_seen }
 import ./rotation { Spacing }
+import ./schedule { Member }
 
 // A change, and whose it is.
 pub data Entry { name: Text, change: Change }
@@ -15,6 +16,8 @@ pub type Problem =
   | bad_action
   | leave_with_group
   | second_change(first_line: Size)
+  | misfit(career.Misfit)
+  | too_close(earlier: Date?, later: Date?)
 
 pub data Invalid { line: Size, problem: Problem }
 
@@ -28,9 +31,37 @@ pub fn Invalid.message(self) -> Text {
     :bad_action => "the change must be join, move or leave"
     :leave_with_group => "a leave can't have a platoon or a kelly group"
     :second_change(first_line) => "this member already has a change that day, on line {first_line}"
+    :misfit(:already_member) => "this person is already a member on that date"
+    :misfit(:not_member) => "this person isn't a member on that date"
+    :misfit(:same_group) => "this member is already in that platoon and kelly group"
+    :too_close(earlier, later) =>
+      "kelly days on {date_text(earlier)} and {date_text(later)} would be closer than the spacing"
   }
 
   "line {@line}: {reason}"
+}
+
+// A change late in the year 9999 can lead to a kelly day that has no date.
+fn date_text(date: Date?) -> Text { date.map(known => "{known}") else "a day in January 10000" }
+
+// Returns the roster's members in its order, and then newcomers in the order that they first join.
+pub fn apply(members: [Member], entries: [Entry], first_shift: Date) -> List<Career> {
+  var histories = Map<Text, History>()
+  for member in members {
+    histories[roster.name_key(member.name)] = History.new(member.name, member.pattern)
+  }
+
+  for Entry { name, change } in entries.sorted_by(entry => entry.change.shift) {
+    edit history = histories.get_or_insert(roster.name_key(name), History.new(name, none))
+    history.add(change) catch misfit {
+      fail Invalid { line: change.line, problem: :misfit(misfit) }
+    }
+  }
+
+  histories.map((_, history) => Career.new(history)) catch close {
+    (earlier, later) = (first_shift.plus_days(close.earlier), first_shift.plus_days(close.later))
+    fail Invalid { line: close.line, problem: :too_close(earlier, later) }
+  }
 }
 
 // Returns the changes in the file's order.

@@ -86,3 +86,58 @@ test "damaged changes are refused, or still fit the spacing" (position: u8, inse
   entries = parse("{text[..cut]}{insert}{text[cut..]}", new_year, 5) catch _ { return }
   expect entries.all(entry => (entry.change.pattern()?.spacing else 5) == 5)
 }
+
+fn applied(rows: Str) -> List<Career> {
+  members = roster.parse("name,platoon,kelly_group\nAnn Lee,A,9\nBob Ray,A,2\n", 9)
+  apply(members, parse("{header}{rows}", new_year, 9), new_year)
+}
+
+fn refusal_to_apply(rows: Str) -> Text {
+  _ = applied(rows) catch Invalid(e) { return e.message() }
+  "accepted"
+}
+
+test "changes are applied in date order, each to its own member" {
+  careers = applied("2027-01-09,Ann Lee,join,C,9\n2027-01-05,Ann Lee,leave,,\n")
+  expect [3, 4, 7, 8].map(shift => careers[0].history.pattern_on(shift))
+    == [some(at(:a, 9)), none, none, some(at(:c, 9))]
+  expect careers[1].history == History.new("Bob Ray", at(:a, 2))
+}
+
+test "newcomers follow the roster by their first join, under their earliest spelling" {
+  careers = applied("""
+    2027-09-01,EVE PARK,join,B,1
+    2027-05-01,Zed,join,B,2
+    2027-05-01,Al,join,B,3
+    2027-04-01,eve park,leave,,
+    2027-03-01,Eve Park,join,B,1
+    2027-10-01,ANN LEE,join,A,9
+    2027-01-01,ann lee,leave,,
+    """)
+  expect careers.map(career => career.history.name)
+    == ["Ann Lee", "Bob Ray", "Eve Park", "Zed", "Al"]
+}
+
+test "a change that doesn't fit its member is refused with its line" {
+  (row, reason) = each(
+    ("2027-05-05,Bob Ray,join,B,5", "this person is already a member on that date"),
+    ("2027-01-01,Bob Ray,join,A,2", "this person is already a member on that date"),
+    ("2027-06-02,Eve,join,C,4", "this person is already a member on that date"),
+    ("2027-05-05,Bob Rey,move,B,5", "this person isn't a member on that date"),
+    ("2027-05-31,Eve,leave,,", "this person isn't a member on that date"),
+    ("2027-05-05,Bob Ray,move,a,2", "this member is already in that platoon and kelly group"),
+  )
+
+  expect refusal_to_apply("2027-06-01,Eve,join,C,4\n{row}\n") == "line 3: {reason}"
+}
+
+test "kelly days that are too close are refused with both dates" {
+  expect refusal_to_apply("2027-03-25,Ann Lee,join,C,3\n2027-03-21,Ann Lee,leave,,\n")
+    == "line 2: kelly days on 2027-03-20 and 2027-03-31 would be closer than the spacing"
+}
+
+test "a change on the last date that there is gets checked too" {
+  expect refusal_to_apply("9999-12-31,Bob Ray,move,B,2\n") == "accepted"
+  expect refusal_to_apply("9999-12-31,Bob Ray,move,A,1\n")
+    == "line 2: kelly days on 9999-12-15 and a day in January 10000 would be closer than the spacing"
+}
