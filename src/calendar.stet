@@ -1,7 +1,6 @@
 // Puts the calendar's pages in order.
 import ./member_page
 import ./month_page
-import ./rotation { Platoon }
 import ./schedule { Schedule }
 import ./year { Year }
 
@@ -10,7 +9,7 @@ pub fn write<E>(plan: Schedule, dates: Year, add: fn([u8]) fails E) {
   add(introduction(plan, dates))
   for month in dates.months() { add(month_page.render(plan, dates, month)) }
 
-  members = Platoon.all.flat_map(platoon => plan.members_of(platoon))
+  members = plan.first_places(dates.shifts())
   add(member_page.summary(members, dates))
   for member in members { add(member_page.render(member, dates)) }
 }

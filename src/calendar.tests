@@ -2,6 +2,7 @@
 // They use none of the rotation's own arithmetic.
 import random
 import time { Date }
+import ./changes
 import ./read_back { MonthPage, Printed, Row, Table, day, letters, number, weekday_name }
 import ./roster
 import ./rotation { Group, Spacing }
@@ -34,7 +35,7 @@ fn even_roster(spacing: Spacing, smallest: Int, larger: [List<Group>], seed: Int
 fn print(request: Request) -> Text {
   rows = request.roster.map(row => "{row.name},{letters[row.platoon]},{row.group}\n")
   members = roster.parse("name,platoon,kelly_group\n{rows.join("")}", request.spacing)
-  plan = Schedule.new(members, request.spacing)
+  plan = Schedule.new(changes.apply(members, [], request.first_shift), request.spacing)
   var output = List<u8>()
   write(plan, Year.new(request.first_shift, request.start), page => output.extend(page))
   output.into_text() else panic("the calendar is text")

@@ -1,5 +1,5 @@
 // One member's duty on every shift, through their joins, moves and leaves.
-import ./rotation { Duty, Pattern, Period, Shift, period_days, shift_hours }
+import ./rotation { Duty, Pattern, Period, Shift, Spacing, period_days, shift_hours }
 
 const cap_hours = 204
 const rest_days = 2
@@ -49,6 +49,25 @@ pub fn History.add(edit self, change: Change) {
 pub fn History.pattern_on(self, shift: Shift) -> Pattern? {
   made = @changes.partition_point(change => change.shift <= shift)
   if made == 0 { @start } else { @changes[made - 1].pattern() }
+}
+
+pub spec fn History.has_spacing(self, spacing: Spacing) -> Bool {
+  (@start?.spacing else spacing) == spacing
+    and every change in @changes { (change.pattern()?.spacing else spacing) == spacing }
+}
+
+// Returns each group that they're in on these shifts, once.
+pub fn History.patterns_on(self, shifts: [Shift]) -> List<Pattern> {
+  var patterns = List<Pattern>()
+  for shift in shifts {
+    if @pattern_on(shift) is some(pattern) { patterns.push_unique(pattern) }
+  }
+
+  patterns
+}
+
+pub fn History.first_pattern_on(self, shifts: [Shift]) -> Pattern? {
+  @pattern_on(try shifts.first_where(shift => @pattern_on(shift) is not none))
 }
 
 // The duty of the group that they're in, before any transition days.
@@ -123,7 +142,33 @@ fn duty_with(history: History, days: Set<Shift>, shift: Shift) -> Duty {
 
 pub fn Career.duty(self, shift: Shift) -> Duty { duty_with(@history, @transition_days, shift) }
 
+// Returns the period's shifts on which the member has this duty.
+pub fn Career.shifts_with(self, period: Period, duty: Duty) -> List<Shift> {
+  claim result == range_list(27 * period, 27 * period + 27).filter(shift => @has(duty, shift))
+
+  // The shifts and the hours are printed side by side, so they have to agree.
+  claim if duty is :working { 24 * result.size == @hours(period) }
+
+  var shifts = List<Shift>()
+  for shift in rotation.period_start(period)..=rotation.period_end(period) {
+    if @duty(shift) == duty { shifts.push(shift) }
+  }
+
+  shifts
+}
+
 pub fn Career.hours(self, period: Period) -> Int {
+  claim result == 24 * @shifts_worked(27 * period, 27 * period + 27)
+  claim result <= 204
+
   start = rotation.period_start(period)
   hours_worked(@history, @transition_days, start, start + period_days)
+}
+
+spec fn Career.has(self, duty: Duty, shift: Int) -> Bool {
+  Shift.of(shift) is some(known) and @duty(known) == duty
+}
+
+spec fn Career.shifts_worked(self, from: Int, to: Int) -> Int {
+  range_list(from, to).count(shift => @has(:working, shift))
 }

@@ -106,3 +106,16 @@ test "a kelly day that the member never has isn't too close" {
 
   expect career(at(:a, 1), [(0, :move(at(:a, 3)))]).drawn(0, 7) == "W..W..K"
 }
+
+test "at a spacing of 9, every period has 192 hours" (
+  platoon: Platoon,
+  group: Group,
+  period: Period,
+) {
+  expect career(at(platoon, group), []).hours(period) == 192
+}
+
+test "at a closer spacing, some periods have two kelly days" {
+  ann = career(Pattern { platoon: :a, group: 1, spacing: 7 }, [])
+  expect [0, 1, 2, 3, 4].map(period => ann.hours(period)) == [168, 192, 192, 168, 192]
+}

@@ -6,6 +6,7 @@ import system
 import time { Date }
 import user
 import ./calendar
+import ./changes
 import ./roster
 import ./rotation { Spacing }
 import ./schedule { Schedule }
@@ -35,7 +36,11 @@ fn main() -> u8 {
 
   text = io.read_text(options.roster.path()) catch e { return report(2, "{e}") }
   members = roster.parse(text, options.spacing) catch e { return report(1, e.message()) }
-  plan = Schedule.new(members, options.spacing) catch e { return report(1, e.message()) }
+  careers = changes.apply(members, [], options.first_shift) catch e {
+    return report(1, e.message())
+  }
+
+  plan = Schedule.new(careers, options.spacing) catch e { return report(1, e.message()) }
 
   user.any_pager(add => calendar.write(plan, dates, add)) catch e {
     return report(3, "couldn't show the calendar: {e}")

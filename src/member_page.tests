@@ -1,9 +1,10 @@
 import time { Date }
+import ./career { Career, History }
 import ./rotation { Pattern }
 
-fn ann() -> Member {
-  Member { name: "Ann Lee", pattern: Pattern { platoon: :b, group: 1, spacing: 7 } }
-}
+const b1 = Pattern { platoon: :b, group: 1, spacing: 7 }
+
+fn ann() -> Career { Career.new(History.new("Ann Lee", b1)) }
 
 fn year_2027() -> Year {
   first = Date { year: 2027, month: 1, day: 1 }
@@ -11,7 +12,8 @@ fn year_2027() -> Year {
 }
 
 test "the summary has every period's hours beside the name" {
-  expect summary([ann()], year_2027()) == """
+  career = ann()
+  expect summary([Place { career, pattern: b1 }], year_2027()) == """
 
     Member by member
     ================
@@ -23,7 +25,8 @@ test "the summary has every period's hours beside the name" {
 }
 
 test "a member's page lists their kelly days by period" {
-  page = render(ann(), year_2027())
+  career = ann()
+  page = render(Place { career, pattern: b1 }, year_2027())
   expect page.starts_with("""
 
     Ann Lee, platoon B, kelly group 1

@@ -2,7 +2,7 @@
 import unicode
 import ./layout
 import ./rotation { Duty, Platoon, Shift }
-import ./schedule { Schedule }
+import ./schedule { Place, Schedule }
 import ./year { Month, Year }
 
 pub fn render(plan: Schedule, dates: Year, month: Month) -> Text {
@@ -30,12 +30,12 @@ fn wall_calendar(plan: Schedule, dates: Year, month: Month) -> Text {
   "\n{unicode.format_table(rows, [unicode.Align.right; 7])}"
 }
 
-// Has a row for each member, and a column for each of the platoon's shifts. A platoon can have no
-// shift when the calendar has only a day or two of the month.
+// Has a row for each member and group, and a column for each of the platoon's shifts. A platoon can
+// have no shift when the calendar has only a day or two of the month, and then it has no rows.
 fn platoon_table(plan: Schedule, dates: Year, month: Month, platoon: Platoon) -> Text {
-  members = plan.members_of(platoon)
   shifts = month.shifts.filter(shift => rotation.platoon_on(shift) == platoon)
-  if members.is_empty() or shifts.is_empty() { return "" }
+  places = plan.places_in(platoon, shifts)
+  if places.is_empty() { return "" }
 
   no_hours: List<Text> = List.filled(month.periods.size, "")
   weekdays = day_cells(shifts, shift => layout.format_date("%a", dates.date(shift))[..2])
@@ -45,13 +45,16 @@ fn platoon_table(plan: Schedule, dates: Year, month: Month, platoon: Platoon) ->
     row("Platoon {platoon.letter}", "Group", month.periods.map(layout.period_name), days),
   ]
 
-  for member in members {
-    hours = month.periods.map(period => "{member.pattern.hours(period)}")
-    duties = day_cells(shifts, shift => mark(member.pattern.duty(shift)))
-    rows.push(row(member.name, "{member.pattern.group}", hours, duties))
+  for Place { career, pattern } in places {
+    hours = month.periods.map(period => "{career.hours(period)}")
+    duties = day_cells(shifts, shift => {
+      if career.history.pattern_on(shift) == pattern { mark(career.duty(shift)) } else { "-" }
+    })
+
+    rows.push(row(career.history.name, "{pattern.group}", hours, duties))
   }
 
-  counts = day_cells(shifts, shift => "{schedule.members_off(plan.members, shift)}")
+  counts = day_cells(shifts, shift => "{plan.members_off(shift)}")
   rows.push(row("Off on kelly", "", no_hours, counts))
   "\n{layout.figures_table(rows)}"
 }

@@ -1,12 +1,15 @@
 import time { Date }
+import ./changes
 import ./roster
 
 const members = "name,platoon,kelly_group\nBo Chen,A,3\nAnn Lee,A,1\nCy Diaz,C,7\n"
 
-fn first_page(first_shift: Str) -> Text {
+fn first_page(first_shift: Str, changed: Str = "") -> Text {
   first = Date.parse(first_shift) else panic("that's a date")
   dates = Year.new(first, first)
-  render(Schedule.new(roster.parse(members, 7), 7), dates, dates.months()[0])
+  entries = changes.parse("date,name,change,platoon,kelly_group\n{changed}", first, 7)
+  careers = changes.apply(roster.parse(members, 7), entries, first)
+  render(Schedule.new(careers, 7), dates, dates.months()[0])
 }
 
 test "a month has each member's hours, shifts and kelly days" {
@@ -46,4 +49,40 @@ test "a platoon with no shift in a short month is left out" {
 
 test "a month that begins on a Sunday has no blank week" {
   expect first_page("2027-01-31").contains("Sat\n 31 A1\n")
+}
+
+test "a member has one row for each group, with a dash under the shifts outside it" {
+  page = first_page(
+    "2027-01-01",
+    """
+      2027-01-05,Ann Lee,move,C,2
+      2027-01-06,Ann Lee,move,C,1
+      2027-01-13,Ann Lee,move,A,2
+      2027-01-11,Bo Chen,leave,,
+      2027-01-20,Bo Chen,join,A,3
+      2027-01-03,Cy Diaz,leave,,
+      """,
+  )
+  expect page.ends_with("""
+     31 A4
+
+                               | Fr Mo Th Su We Sa Tu Fr Mo | Th Su
+    Platoon A    Group  P1  P2 |  1  4  7 10 13 16 19 22 25 | 28 31
+    Ann Lee          1 144 192 |  K 24  -  -  -  -  -  -  - |  -  -
+    Ann Lee          2 144 192 |  -  -  -  -  T 24 24 24  K | 24 24
+    Bo Chen          3 120 168 | 24 24  K 24  -  -  - 24 24 |  K 24
+    Off on kelly               |  1  0  1  0  0  0  0  0  1 |  1  0
+
+                               | Su We Sa Tu Fr Mo Th Su We | Sa
+    Platoon C    Group  P1  P2 |  3  6  9 12 15 18 21 24 27 | 30
+    Ann Lee          1 144 192 |  -  T 24 24  -  -  -  -  - |  -
+    Off on kelly               |  0  0  0  0  0  0  0  0  0 |  0
+
+    """)
+}
+
+test "a table with no members on its shifts is left out" {
+  page = first_page("2027-01-01", "2027-01-03,Cy Diaz,leave,,\n2027-01-30,Di,join,B,1\n")
+  expect page.contains("Platoon A") and not page.contains("Platoon B")
+  expect not page.contains("Platoon C")
 }

@@ -52,41 +52,16 @@ pub fn Pattern.duty(self, shift: Shift) -> Duty {
   if group_off(shift, @spacing) == @group { :kelly_day } else { :working }
 }
 
+pub fn Pattern.first_kelly_day(self) -> Shift {
+  platoon_count * (@group - 1) + @platoon.first_shift
+}
+
 pub fn period_start(period: Period) -> Shift { period * period_days }
 
 // Returns the period's last shift.
 pub fn period_end(period: Period) -> Shift { period_start(period) + period_days - 1 }
 
 pub fn period_of(shift: Shift) -> Period { shift / period_days }
-
-// Returns the period's shifts on which the member has this duty.
-pub fn Pattern.shifts_with(self, period: Period, duty: Duty) -> List<Shift> {
-  claim result == range_list(27 * period, 27 * period + 27).filter(shift => @has(duty, shift))
-
-  // The shifts and the hours are printed side by side, so they have to agree.
-  claim if duty is :working { 24 * result.size == @hours(period) }
-
-  var shifts = List<Shift>()
-  for shift in period_start(period)..=period_end(period) {
-    if @duty(shift) == duty { shifts.push(shift) }
-  }
-
-  shifts
-}
-
-pub fn Pattern.hours(self, period: Period) -> Int {
-  claim result == 24 * @shifts_worked(27 * period, 27 * period + 27)
-  claim result <= 204
-
-  start = period_start(period)
-  proof any_27_days_keep_the_cap(self, start)
-  var hours = 0
-  for shift in start..start + period_days {
-    if @duty(shift) is :working { hours += shift_hours }
-  }
-
-  hours
-}
 
 spec fn Pattern.has(self, duty: Duty, shift: Int) -> Bool {
   Shift.of(shift) is some(known) and @duty(known) == duty

@@ -21,16 +21,3 @@ test "a group's first kelly day is that shift of its platoon" {
   expect first_days(Pattern { platoon: :c, group: 2, spacing: 4 }, 30)
     == "..W..K..W..W..W..K..W..W..W..K"
 }
-
-test "at a spacing of 9, every period has 192 hours" (
-  platoon: Platoon,
-  group: Group,
-  period: Period,
-) {
-  expect Pattern { platoon, group, spacing: 9 }.hours(period) == 192
-}
-
-test "at a closer spacing, some periods have two kelly days" {
-  pattern = Pattern { platoon: :a, group: 1, spacing: 7 }
-  expect [0, 1, 2, 3, 4].map(period => pattern.hours(period)) == [168, 192, 192, 168, 192]
-}

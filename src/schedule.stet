@@ -1,102 +1,98 @@
 // A whole department's rotation, which exists only if its kelly days are spread evenly.
-import ./rotation { Group, Pattern, Platoon, Shift, Spacing }
+import ./career { Career }
+import ./headcount { Headcount, Uneven }
+import ./rotation { Pattern, Platoon, Shift, Spacing }
 
+// A row of the roster.
 pub data Member { name: Text, pattern: Pattern }
 
-pub type Schedule { pub readonly members: List<Member>, pub readonly spacing: Spacing }
-  claim every member in @members { member.pattern.spacing == @spacing }
-  claim is_even(@members)
+// Within a kelly group, members are listed in the order of their careers here.
+pub type Schedule { pub readonly careers: List<Career>, pub readonly spacing: Spacing }
+  claim every career in @careers { career.history.has_spacing(@spacing) }
+  claim is_always_even(@careers)
 
-pub data GroupSize { platoon: Platoon, group: Group, size: Size }
-
-// The failure for a roster whose largest and smallest kelly groups differ by more than one member.
-pub data Uneven { largest: GroupSize, smallest: GroupSize }
-
-pub fn Uneven.message(self) -> Text {
-  sizes = "{@largest.text()}, but {@smallest.text()}"
-  "kelly groups may differ in size by one at most: {sizes}"
+// With the groups as they stand on any date, every shift has the same number of members off on
+// kelly days, give or take one.
+spec fn is_always_even(careers: [Career]) -> Bool {
+  every date: Shift { headcount.is_even(standing(careers, date)) }
 }
 
-fn GroupSize.text(self) -> Text { "platoon {@platoon.letter}'s group {@group} has {@size}" }
-
-// Every shift has the same number of members off on kelly days, give or take one.
-spec fn is_even(members: [Member]) -> Bool {
-  every one: Shift, other: Shift { count_off(members, one) <= count_off(members, other) + 1 }
+spec fn standing(careers: [Career], date: Shift) -> List<Pattern?> {
+  careers.map(career => career.history.pattern_on(date))
 }
 
-spec fn count_off(members: [Member], shift: Shift) -> Int {
-  members.count(member => member.pattern.duty(shift) is :kelly_day)
-}
+pub fn Schedule.new(careers: [Career], spacing: Spacing) -> Schedule {
+  proved require every career in careers { career.history.has_spacing(spacing) }
 
-spec fn GroupSize.is_true_of(self, members: [Member]) -> Bool {
-  @size == members.count(member => {
-    member.pattern.platoon == @platoon and member.pattern.group == @group
-  })
-}
+  claim succeeds == is_always_even(careers)
+  claim if succeeds { result.careers == careers and result.spacing == spacing }
 
-pub fn Schedule.new(members: [Member], spacing: Spacing) -> Schedule {
-  proved require every member in members { member.pattern.spacing == spacing }
-
-  claim succeeds == is_even(members)
-  claim if succeeds { result.members == members and result.spacing == spacing }
-
-  // A refusal sends the scheduler to two groups that really are too far apart.
-  claim if fails Uneven { largest: large, smallest: small } {
-    large.is_true_of(members) and small.is_true_of(members) and large.size > small.size + 1
+  // A refusal sends the scheduler to two groups that really are too far apart on that date.
+  claim if fails Uneven { shift: date, largest: large, smallest: small } {
+    large.is_true_of(standing(careers, date))
+      and small.is_true_of(standing(careers, date))
+      and large.size > small.size + 1
   }
 
-  // Each group has one kelly day in the first cycle, and every later cycle repeats that one.
-  var fullest: Shift = 0, emptiest: Shift = 0
-  for shift in 0..rotation.platoon_count * spacing {
-    invariant every earlier in 0..shift {
-      count_off(members, emptiest) <= count_off(members, earlier) <= count_off(members, fullest)
+  placed_on = people_to_place(careers)
+  var count = Headcount.new(careers.size, spacing)
+  for shift in 0..=(placed_on.keys().max() else 0) {
+    people = placed_on.get(shift) else continue
+    for person in people {
+      count.place(person, careers[person].history.pattern_on(shift))
     }
 
-    size = members_off(members, shift)
-    if size > members_off(members, fullest) { fullest = shift }
-    if size < members_off(members, emptiest) { emptiest = shift }
+    count.check(shift)
   }
 
-  largest = group_off(members, spacing, fullest)
-  smallest = group_off(members, spacing, emptiest)
-  if largest.size > smallest.size + 1 { fail Uneven { largest, smallest } }
+  Schedule { careers, spacing }
+}
 
-  prove every shift: Shift {
-    count_off(members, shift) == count_off(members, shift % (3 * spacing))
-  } by {
-    cycle_repeats(members, spacing, shift)
+// Lists everyone under the first shift, and then under each shift on which they have a change.
+fn people_to_place(careers: [Career]) -> Map<Shift, List<Size>> {
+  var people = Map<Shift, List<Size>>()
+  for person, career in careers {
+    people.get_or_insert(0, []).push(person)
+    for change in career.history.changes { people.get_or_insert(change.shift, []).push(person) }
   }
 
-  Schedule { members, spacing }
+  people
 }
 
 pub fn Schedule.spacing_days(self) -> Int { rotation.platoon_count * @spacing }
 
-// Returns the platoon's members by kelly group, and within a group in the roster's order.
-pub fn Schedule.members_of(self, platoon: Platoon) -> List<Member> {
+// A member, and a group that they're listed under.
+pub data Place { career: read Career, pattern: Pattern }
+
+// Returns a place for each member and each of the platoon's groups that they're in on these shifts.
+pub fn Schedule.places_in(self, platoon: Platoon, shifts: [Shift]) -> List<Place> {
   // Nobody is left out, listed twice or put with another platoon.
-  claim is_permutation(result, @members.filter(member => member.pattern.platoon == platoon))
+  claim is_permutation(result, @careers.flat_map(career => {
+    in_platoon = career.history.patterns_on(shifts).filter(pattern => pattern.platoon == platoon)
+    in_platoon.map(pattern => Place { career, pattern })
+  }))
 
-  in_platoon = @members.filter(member => member.pattern.platoon == platoon)
-  in_platoon.sorted_by(member => member.pattern.group)
-}
-
-pub fn members_off(members: [Member], shift: Shift) -> Size {
-  claim result == count_off(members, shift)
-
-  members.count(member => member.pattern.duty(shift) is :kelly_day)
-}
-
-fn group_off(members: [Member], spacing: Spacing, shift: Shift) -> GroupSize {
-  GroupSize {
-    platoon: rotation.platoon_on(shift),
-    group: rotation.group_off(shift, spacing),
-    size: members_off(members, shift),
+  var places = List<Place>()
+  for career in @careers {
+    for pattern in career.history.patterns_on(shifts) {
+      if pattern.platoon == platoon { places.push(Place { career, pattern }) }
+    }
   }
+
+  places.sorted_by(place => place.pattern.group)
 }
 
-proof fn cycle_repeats(members: [Member], spacing: Spacing, shift: Shift) {
-  require every member in members { member.pattern.spacing == spacing }
+// Returns everyone who's a member on any of these shifts, in the first group that they're in.
+pub fn Schedule.first_places(self, shifts: [Shift]) -> List<Place> {
+  places = @careers.filter_map(career => {
+    Place { career, pattern: try career.history.first_pattern_on(shifts) }
+  })
 
-  claim count_off(members, shift) == count_off(members, shift % (3 * spacing))
+  places.sorted_by(place => (place.pattern.platoon.first_shift, place.pattern.group))
+}
+
+pub fn Schedule.members_off(self, shift: Shift) -> Size {
+  claim result == @careers.count(career => career.duty(shift) is :kelly_day)
+
+  @careers.count(career => career.duty(shift) is :kelly_day)
 }

@@ -1,0 +1,72 @@
+// The sizes of the kelly groups, which are kept up to date as members change.
+import ./rotation { Group, Pattern, Platoon, Shift, Spacing }
+
+pub data GroupSize { platoon: Platoon, group: Group, size: Size }
+
+// The largest and smallest kelly groups on a shift when they differ by more than one member.
+pub data Uneven { shift: Shift, largest: GroupSize, smallest: GroupSize }
+
+pub fn Uneven.message(self) -> Text {
+  sizes = "{@largest.text()}, but {@smallest.text()}"
+  "kelly groups may differ in size by one at most: {sizes}"
+}
+
+fn GroupSize.text(self) -> Text { "platoon {@platoon.letter}'s group {@group} has {@size}" }
+
+pub spec fn GroupSize.is_true_of(self, patterns: [Pattern?]) -> Bool {
+  @size == patterns.count(one => {
+    one is some(pattern) and pattern.platoon == @platoon and pattern.group == @group
+  })
+}
+
+// Every shift has the same number of members off on kelly days, give or take one.
+pub spec fn is_even(patterns: [Pattern?]) -> Bool {
+  every one: Shift, other: Shift { count_off(patterns, one) <= count_off(patterns, other) + 1 }
+}
+
+spec fn count_off(patterns: [Pattern?], shift: Shift) -> Int {
+  patterns.count(one => one is some(pattern) and pattern.duty(shift) is :kelly_day)
+}
+
+// Each person's group, if they're in one. A group's size is at the number of its first kelly day.
+pub type Headcount {
+  pub readonly patterns: List<Pattern?>,
+  pub readonly spacing: Spacing,
+  sizes: [Int; 27],
+}
+
+// Nobody is in a group at first.
+pub fn Headcount.new(people: Size, spacing: Spacing) -> Headcount {
+  Headcount { patterns: List.filled(people, none), spacing, sizes: [0; 27] }
+}
+
+pub fn Headcount.place(edit self, person: Size, pattern: Pattern?) {
+  require person < @patterns.size
+
+  if @patterns[person] is some(left) { @sizes[left.first_kelly_day()] -= 1 }
+  if pattern is some(joined) { @sizes[joined.first_kelly_day()] += 1 }
+  @patterns[person] = pattern
+}
+
+// The shift is the one that a refusal names.
+pub fn Headcount.check(self, shift: Shift) {
+  // Each group has one kelly day in the first cycle, and every later cycle repeats that one.
+  var fullest: Shift = 0, emptiest: Shift = 0
+  for day in 0..rotation.platoon_count * @spacing {
+    if @sizes[day] > @sizes[fullest] { fullest = day }
+    if @sizes[day] < @sizes[emptiest] { emptiest = day }
+  }
+
+  (largest, smallest) = (@group_off(fullest), @group_off(emptiest))
+  if largest.size > smallest.size + 1 { fail Uneven { shift, largest, smallest } }
+}
+
+fn Headcount.group_off(self, day: Shift) -> GroupSize {
+  require day < 3 * @spacing
+
+  GroupSize {
+    platoon: rotation.platoon_on(day),
+    group: rotation.group_off(day, @spacing),
+    size: @sizes[day],
+  }
+}
