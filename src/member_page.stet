@@ -1,6 +1,8 @@
 // The calendar's pages that go member by member.
 import unicode
+import ./career { Action, Career }
 import ./layout
+import ./rotation { Shift }
 import ./schedule { Place }
 import ./year { Year }
 
@@ -33,5 +35,23 @@ pub fn render(member: Place, dates: Year) -> Text {
   }
 
   title = "{career.history.name}, platoon {pattern.platoon.letter}, kelly group {pattern.group}"
-  "\n{title}\n{unicode.format_table(rows, [:left, :left, :right, :right])}"
+  "\n{title}\n{unicode.format_table(rows, [:left, :left, :right, :right])}{events(career, dates)}"
+}
+
+// Has a line for each change and transition day that's on the calendar.
+fn events(career: Career, dates: Year) -> Text {
+  var all = career.history.changes.map(change => (Shift(change.shift), action_text(change.action)))
+  for shift in career.transition_days { all.push((shift, "transition day")) }
+
+  // The sort is stable, so a change stays ahead of a transition day on its date.
+  shown = all.filter(((shift, _)) => dates.has(shift)).sorted_by(((shift, _)) => shift)
+  shown.map(((shift, what)) => "{dates.date(shift)} {what}\n").join("")
+}
+
+fn action_text(action: Action) -> Text {
+  match action {
+    :join(pattern) => "join {pattern.platoon.letter}{pattern.group}"
+    :move(pattern) => "move {pattern.platoon.letter}{pattern.group}"
+    :leave => "leave"
+  }
 }

@@ -1,5 +1,5 @@
 import time { Date }
-import ./career { Career, History }
+import ./career { Action, Career, Change, History }
 import ./rotation { Pattern }
 
 const b1 = Pattern { platoon: :b, group: 1, spacing: 7 }
@@ -36,4 +36,34 @@ test "a member's page lists their kelly days by period" {
 
     """)
   expect page.ends_with("P14     2027-12-18 to 2028-01-13       8    192  Sat Dec 25\n")
+}
+
+test "below a member's table come their changes and transition days on the calendar" {
+  c1 = Pattern { platoon: :c, group: 1, spacing: 7 }
+  var history = History.new("Ann Lee", b1)
+  changes: List<(Int, Action)> = [
+    (26, :move(c1)),
+    (27, :leave),
+    (29, :join(c1)),
+    (106, :leave),
+    (145, :join(b1)),
+    (146, :move(c1)),
+    (404, :leave),
+    (405, :join(c1)),
+  ]
+
+  for (shift, action) in changes { history.add(Change { shift, action, line: 2 }) }
+  career = Career.new(history)
+  dates = Year.new(Date { year: 2027, month: 1, day: 1 }, Date { year: 2027, month: 1, day: 28 })
+  expect render(Place { career, pattern: c1 }, dates).ends_with("""
+    P15     2028-01-14 to 2028-02-09       6    144  Sun Jan 16, Sun Feb 6
+    2027-01-28 leave
+    2027-01-30 join C1
+    2027-04-17 leave
+    2027-05-26 join B1
+    2027-05-27 move C1
+    2027-05-27 transition day
+    2028-02-09 leave
+
+    """)
 }

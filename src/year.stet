@@ -57,6 +57,12 @@ pub fn Year.shifts(self) -> List<Shift> {
   List.filled_by(rotation.period_end(@last_period) - first + 1, index => Shift(first + index))
 }
 
+pub fn Year.has(self, shift: Shift) -> Bool {
+  claim result == @shifts().has(shift)
+
+  @first_period <= rotation.period_of(shift) <= @last_period
+}
+
 pub fn Year.months(self) -> List<Month> {
   claim never panics
 
