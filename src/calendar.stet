@@ -4,9 +4,12 @@ import ./month_page
 import ./schedule { Schedule }
 import ./year { Year }
 
+const changes_key = "T is a transition day, off duty. A dash is a shift outside that row's group.\n"
+
 // Passes `add` one page at a time, so that a pager can show the first at once.
-pub fn write<E>(plan: Schedule, dates: Year, add: fn([u8]) fails E) {
+pub fn write<E>(plan: Schedule, dates: Year, has_changes: Bool, add: fn([u8]) fails E) {
   add(introduction(plan, dates))
+  if has_changes { add(changes_key) }
   for month in dates.months() { add(month_page.render(plan, dates, month)) }
 
   members = plan.first_places(dates.shifts())

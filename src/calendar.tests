@@ -37,7 +37,7 @@ fn print(request: Request) -> Text {
   members = roster.parse("name,platoon,kelly_group\n{rows.join("")}", request.spacing)
   plan = Schedule.new(changes.apply(members, [], request.first_shift), request.spacing)
   var output = List<u8>()
-  write(plan, Year.new(request.first_shift, request.start), page => output.extend(page))
+  write(plan, Year.new(request.first_shift, request.start), false, page => output.extend(page))
   output.into_text() else panic("the calendar is text")
 }
 

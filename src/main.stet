@@ -6,7 +6,8 @@ import system
 import time { Date }
 import user
 import ./calendar
-import ./changes
+import ./changes { Entry }
+import ./headcount { Uneven }
 import ./roster
 import ./rotation { Spacing }
 import ./schedule { Schedule }
@@ -18,14 +19,31 @@ data Options {
   first_shift: Date,     // the date of platoon A's first shift, such as 2027-01-01
   spacing: Spacing = 9,  // give each member a kelly day every N shifts
   from: Date?,           // show the year from this date, for a later year of the same rotation
+  changes: cli.File?,    // a CSV file with the columns date, name, change, platoon and kelly_group
 }
 
 Options is cli.Cli {
-  roster as "ROSTER", first_shift as "--first-shift DATE", from as "--from DATE"
+  roster as "ROSTER",
+  first_shift as "--first-shift DATE",
+  from as "--from DATE",
+  changes as "--changes FILE"
 }
 
 fn report(exit_code: u8, message: Str) -> u8 {
   io.report(exit_code, "kelly: {system.unquoted_line(message)}")
+}
+
+fn blame_changes(reason: Str) -> Text { "the changes are at fault: {reason}" }
+
+// There are no entries without --changes.
+fn uneven_message(uneven: Uneven, entries: List<Entry>?, dates: Year) -> Text {
+  given = entries else return uneven.message()
+  date = dates.date(uneven.shift)
+  if given.any(entry => entry.change.shift == uneven.shift) {
+    blame_changes("on {date}, {uneven.message()}")
+  } else {
+    "the roster is uneven on {date}, before any changes: {uneven.message()}"
+  }
 }
 
 fn main() -> u8 {
@@ -35,14 +53,28 @@ fn main() -> u8 {
   }
 
   text = io.read_text(options.roster.path()) catch e { return report(2, "{e}") }
-  members = roster.parse(text, options.spacing) catch e { return report(1, e.message()) }
-  careers = changes.apply(members, [], options.first_shift) catch e {
-    return report(1, e.message())
+  changes_text = if options.changes is some(file) {
+    some(io.read_text(file.path()) catch e { return report(2, "{e}") })
+  } else {
+    none
   }
 
-  plan = Schedule.new(careers, options.spacing) catch e { return report(1, e.message()) }
+  members = roster.parse(text, options.spacing) catch e { return report(1, e.message()) }
+  entries = changes_text.map(
+    csv => changes.parse(csv, dates.first_shift, options.spacing)
+  ) catch e {
+    return report(1, blame_changes(e.message()))
+  }
 
-  user.any_pager(add => calendar.write(plan, dates, add)) catch e {
+  careers = changes.apply(members, entries else [], dates.first_shift) catch e {
+    return report(1, blame_changes(e.message()))
+  }
+
+  plan = Schedule.new(careers, options.spacing) catch e {
+    return report(1, uneven_message(e, entries, dates))
+  }
+
+  user.any_pager(add => calendar.write(plan, dates, entries is not none, add)) catch e {
     return report(3, "couldn't show the calendar: {e}")
   }
 
