@@ -3,7 +3,11 @@
 import random
 import time { Date }
 import ./changes
-import ./read_back { MonthPage, Printed, Row, Table, day, letters, number, weekday_name }
+import ./headcount { Uneven }
+import ./model { Change, Department }
+import ./read_back {
+  MonthPage, Printed, Row, Table, day, letters, number, short_date, weekday_name,
+}
 import ./roster
 import ./rotation { Group, Spacing }
 
@@ -11,10 +15,6 @@ import ./rotation { Group, Spacing }
 data Request { roster: List<Row>, spacing: Spacing, first_shift: Date, start: Date }
 
 fn days_after(date: Date, days: Int) -> Date { date.plus_days(days) else panic("that's a date") }
-
-fn short_date(date: Date) -> Text {
-  "{weekday_name(date)} {time.month_names[date.month - 1][..3]} {date.day}"
-}
 
 // Gives every kelly group the smallest size, and then one more member to the groups that are listed
 // for each platoon. The seed shuffles the rows.
@@ -201,6 +201,7 @@ fn check_calendar(request: Request) {
     panic("the calendar goes member by member")
   }
 
+  expect not text.contains(" \n")
   printed = read_back.read_months(months)
   check_introduction(request, printed, introduction)
   check_periods(request, printed)
@@ -258,4 +259,112 @@ test "the first and last years that there are keep the rules" {
   rows = even_roster(8, 0, [[1], [8], [3]])
   start = day(each("0000-01-01", "9998-12-01"))
   check_calendar(Request { roster: rows, spacing: 8, first_shift: day("0000-01-01"), start })
+}
+
+fn schedule_of(department: Department) -> Schedule {
+  spacing = Spacing(department.spacing)
+  rows = department.roster.map(row => "{row.name},{letters[row.platoon]},{row.group}\n")
+  members = roster.parse("name,platoon,kelly_group\n{rows.join("")}", spacing)
+  var text = "date,name,change,platoon,kelly_group\n"
+  for Change { day: shift, name, kind, group } in department.changes {
+    text.add(
+      "{department.date(shift)},{name},{kind},{group.first_bytes(1)},{group.last_bytes(1)}\n"
+    )
+  }
+
+  entries = changes.parse(text, department.first_shift, spacing)
+  Schedule.new(changes.apply(members, entries, department.first_shift), spacing)
+}
+
+fn refusal_of(department: Department) -> Text? {
+  _ = schedule_of(department) catch e {
+    return match e {
+      changes.Invalid(invalid) => invalid.message()
+      Uneven(uneven) => "uneven on {uneven.shift}"
+      else => panic("the roster is good")
+    }
+  }
+
+  none
+}
+
+// Tries changes by a few people, often only days apart, and keeps those that the model accepts. The
+// program has to agree about each. A date's changes are tried together, and land on any lines.
+fn with_drawn_changes(take start: Department, edit rng: random.Rng) -> Department {
+  names: List<Text> = ["member0", "member1", "new0", "new1"]
+  var department = start, today = rng.below(2)
+  while today < 560 {
+    var next = copy department
+    for name in Set.of(List.filled_by(1 + rng.below(3), _ => names[rng.below(names.size)])) {
+      current = department.group_of(name, today)
+      drawn = department.group_off(rng.below(3 * department.spacing))
+      (kind, group) = if current.is_empty() {
+        ("join", drawn)
+      } else if drawn == current or rng.below(5) == 0 {
+        ("leave", "")
+      } else {
+        ("move", drawn)
+      }
+
+      next.changes.insert(rng.below(next.changes.size + 1), Change {
+        day: today,
+        name,
+        kind,
+        group,
+      })
+    }
+
+    refusal = next.refusal()
+    expect refusal_of(next) == refusal
+    if refusal is none { department = next }
+    today += 1 + rng.below(if rng.below(4) == 0 { 50 } else { 3 })
+  }
+
+  department
+}
+
+fn check_against_model(spacing: Spacing, smallest: Int, days_later: Int, seed: Int) {
+  first_shift = day("2027-01-01")
+  rows = even_roster(spacing, smallest, [[1], [2], []], seed)
+  var rng = random.new(seed)
+  department =
+    with_drawn_changes(Department { first_shift, spacing, roster: rows, changes: [] }, edit rng)
+
+  var output = List<u8>()
+  dates = Year.new(first_shift, department.date(days_later))
+  write(schedule_of(department), dates, true, page => output.extend(page))
+  text = output.into_text() else panic("the calendar is text")
+  expect not text.contains(" \n")
+
+  (months, some(pages)) = text.cut_text("\nMember by member\n================\n") else {
+    panic("the calendar goes member by member")
+  }
+
+  first = days_later / 27 * 27
+  days = List.filled_by((days_later + 365) / 27 * 27 + 27 - first, at => first + at)
+  table_rows = months.lines().filter(line => {
+    line.has('|') and not line.starts_with(" ") and not line.starts_with("Platoon")
+  })
+
+  expect table_rows.map(bare_words) == department.tables(days)
+  expect pages.lines().filter(line => not line.is_blank()).map(bare_words)
+    == department.member_pages(days)
+}
+
+fn bare_words(line: Str) -> Text { line.words().filter(word => word != "|").join(" ") }
+
+type DaysLater = Int where 0 <= it <= 180
+
+test "with drawn changes, the refusals and the calendar match a slow model's" (
+  spacing: Spacing,
+  is_staffed: Bool,
+  days_later: DaysLater,
+  seed: Int,
+) {
+  check_against_model(spacing, Int(is_staffed), days_later, seed)
+}
+
+test "at every spacing, the first year and a later one match the slow model" {
+  (spacing, days_later) = (Spacing(each(2..=9)), each(0, 100))
+  check_against_model(spacing, 0, days_later, seed: spacing + days_later)
 }

@@ -44,6 +44,10 @@ fn day_in(month: YearMonth, word: Str) -> Date {
 
 pub fn weekday_name(date: Date) -> Str { weekday_names[date.weekday() - 1] }
 
+pub fn short_date(date: Date) -> Text {
+  "{weekday_name(date)} {time.month_names[date.month - 1][..3]} {date.day}"
+}
+
 // Splits a table's row into the words before its first bar, and those after.
 fn split_row(line: Str) -> (List<Str>, List<Str>) {
   (left, right) = line.cut('|')

@@ -1,0 +1,161 @@
+// A slow model of a department with changes, for the tests in calendar.tests. It follows the
+// scheduler's own words a day at a time, and uses none of the program's code.
+import time { Date }
+import ./read_back { Row, letters, short_date }
+
+// A row of the changes. Days count from the first shift, and a group is written like B4, or is
+// empty for someone who isn't a member.
+pub data Change { day: Int, name: Text, kind: Text, group: Text }
+
+pub data Department { first_shift: Date, spacing: Int, roster: List<Row>, changes: List<Change> }
+
+// One person's group and mark on every day. The mark is 24, K, T, or empty for a day off.
+data Person { name: Text, groups: List<Text> = [], marks: List<Text> = [] }
+
+// No test has a change or a calendar within a month of this day.
+const horizon = 620
+
+pub fn Department.date(self, day: Int) -> Date {
+  @first_shift.plus_days(day) else panic("that's a date")
+}
+
+// Returns the group whose kelly day this is.
+pub fn Department.group_off(self, day: Int) -> Text { "{letters[day % 3]}{day / 3 % @spacing + 1}" }
+
+fn Department.person(self, name: Str) -> Person {
+  row = @roster.first_where(row => row.name == name)
+  var group = row.map(known => "{letters[known.platoon]}{known.group}") else ""
+  var person = Person { name }, last_worked = -99, hours = 0
+  own = @changes.filter(change => change.name == name)
+  for day in 0..horizon {
+    if own.first_where(change => change.day == day) is some(change) { group = change.group }
+    if day % 27 == 0 { hours = 0 }
+
+    hours_off = 24 * (day - last_worked - 1)
+    mark = if not group.starts_with(letters[day % 3]) {
+      ""
+    } else if group == @group_off(day) {
+      "K"
+    } else if hours_off < 48 or hours + 24 > 204 {
+      "T"
+    } else {
+      "24"
+    }
+
+    if mark == "24" {
+      last_worked = day
+      hours += 24
+    }
+
+    person.groups.push(group)
+    person.marks.push(mark)
+  }
+
+  person
+}
+
+fn Department.people(self) -> List<Person> {
+  joins = @changes.filter(change => change.kind == "join").sorted_by(change => change.day)
+  names = Set.of(@roster.map(row => row.name) + joins.map(change => change.name))
+  names.keys().map(name => @person(name))
+}
+
+pub fn Department.group_of(self, name: Str, day: Int) -> Text { @person(name).groups[day] }
+
+fn Person.days_marked(self, mark: Str, from: Int, until: Int) -> List<Int> {
+  List.filled_by(until - from, at => from + at).filter(day => @marks[day] == mark)
+}
+
+fn Person.hours(self, period: Int) -> Int {
+  24 * @days_marked("24", 27 * period, 27 * period + 27).size
+}
+
+// Says why the changes have to be refused, if each of them fits its member.
+pub fn Department.refusal(self) -> Text? {
+  people = @people()
+  for person in people {
+    days = person.days_marked("K", 0, horizon)
+    for at in 1..days.size {
+      if days[at] - days[at - 1] >= 3 * @spacing { continue }
+      own = @changes.filter(change => change.name == person.name and change.day <= days[at])
+      cause = own.max_by(change => change.day) else panic("only a change can do that")
+      line = 2 + (@changes.find(cause) else panic("it's one of them"))
+      dates = "{@date(days[at - 1])} and {@date(days[at])}"
+      return "line {line}: kelly days on {dates} would be closer than the spacing"
+    }
+  }
+
+  for day in 0..horizon {
+    var sizes = Map.of_pairs(List.filled_by(3 * @spacing, turn => (@group_off(turn), 0)))
+    for person in people {
+      if not person.groups[day].is_empty() { sizes.increment(person.groups[day]) }
+    }
+
+    if (sizes.values().max() else 0) > (sizes.values().min() else 0) + 1 {
+      return "uneven on {day}"
+    }
+  }
+
+  none
+}
+
+// Returns each platoon table's rows of members and its numbers off, without the bars.
+pub fn Department.tables(self, days: [Int]) -> List<Text> {
+  people = @people()
+  var lines = List<Text>()
+  for month in days.chunks_by(day => @date(day).year_month()) {
+    periods = Set.of(month.map(day => day / 27)).keys()
+    for platoon, letter in letters {
+      shifts = month.filter(day => day % 3 == platoon)
+      lines_before = lines.size
+      for number in 1..=@spacing {
+        group = "{letter}{number}"
+        for person in people.filter(person => shifts.any(day => person.groups[day] == group)) {
+          hours = periods.map(period => "{person.hours(period)}")
+          marks =
+            shifts.map(day => if person.groups[day] == group { person.marks[day] } else { "-" })
+          lines.push("{person.name} {number} {hours.join(" ")} {marks.join(" ")}")
+        }
+      }
+
+      if lines.size == lines_before { continue }
+      counts = shifts.map(day => "{people.count(person => person.marks[day] == "K")}")
+      lines.push("Off on kelly {counts.join(" ")}")
+    }
+  }
+
+  lines
+}
+
+// Returns the lines below "Member by member" that aren't blank, with one space between words.
+pub fn Department.member_pages(self, days: [Int]) -> List<Text> {
+  periods = Set.of(days.map(day => day / 27)).keys()
+  listed = @people().filter_map(person => {
+    (person.groups[try days.first_where(day => not person.groups[day].is_empty())], person)
+  })
+
+  var summary: List<Text> = ["Name {periods.map(period => "P{period + 1}").join(" ")}"]
+  var pages = List<Text>()
+  for (group, person) in listed.sorted_by(pair => pair.0[..]) {
+    summary.push("{person.name} {periods.map(period => "{person.hours(period)}").join(" ")}")
+    pages.push("{person.name}, platoon {group[..1]}, kelly group {group[1..]}")
+    pages.push("Period Dates Shifts Hours Kelly days")
+    for period in periods { pages.push(@period_row(person, period)) }
+    for day in days {
+      for change in @changes.filter(change => change.name == person.name and change.day == day) {
+        pages.push("{@date(day)} {change.kind} {change.group}".trim())
+      }
+
+      if person.marks[day] == "T" { pages.push("{@date(day)} transition day") }
+    }
+  }
+
+  summary + pages
+}
+
+fn Department.period_row(self, person: Person, period: Int) -> Text {
+  (first, hours) = (27 * period, person.hours(period))
+  kelly_days = person.days_marked("K", first, first + 27).map(day => short_date(@date(day)))
+  dates = "{@date(first)} to {@date(first + 26)}"
+  "P{period + 1} {dates} {hours / 24} {hours} {kelly_days.join(", ")}".trim()
+}
