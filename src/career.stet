@@ -71,7 +71,9 @@ pub fn History.first_pattern_on(self, shifts: [Shift]) -> Pattern? {
 }
 
 // The duty of the group that they're in, before any transition days.
-fn History.group_duty(self, shift: Shift) -> Duty { @pattern_on(shift)?.duty(shift) else :off }
+inline fn History.group_duty(self, shift: Shift) -> Duty {
+  @pattern_on(shift)?.duty(shift) else :off
+}
 
 // Returns the shifts in the 27 days from each change, in order. On any other, the member has been
 // in one group for all the days that the rules look back on, and one group alone keeps the rules.
@@ -135,8 +137,12 @@ fn hours_worked(history: History, days: Set<Shift>, from: Shift, until: Int) -> 
   hours
 }
 
-fn duty_with(history: History, days: Set<Shift>, shift: Shift) -> Duty {
+// This runs for every cell of the calendar, and is measurably faster inline.
+inline fn duty_with(history: History, days: Set<Shift>, shift: Shift) -> Duty {
   duty = history.group_duty(shift)
+
+  // Most members have none, and `has` would hash the shift even so.
+  if days.is_empty() { return duty }
   if duty is :working and days.has(shift) { :transition_day } else { duty }
 }
 

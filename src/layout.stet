@@ -31,7 +31,8 @@ pub fn figures_table(rows: [List<Text>]) -> Text {
   for row in rows {
     var line = unicode.pad_end(row[0], widths[0])
     for column in 1..row.size {
-      line.add(" {unicode.pad_start(row[column], widths[column])}")
+      for _ in unicode.display_width(row[column])..=widths[column] { line.push(' ') }
+      line.add(row[column])
     }
 
     text.add("{line.trim_end()}\n")
