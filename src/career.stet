@@ -1,4 +1,6 @@
 // One member's duty on every shift, through their joins, moves and leaves.
+part proofs/career_lemmas
+
 import ./rotation { Duty, Pattern, Period, Shift, Spacing, period_days, shift_hours }
 
 const cap_hours = 204
@@ -47,6 +49,14 @@ pub fn History.add(edit self, change: Change) {
 
 // Returns none if they aren't a member on that shift.
 pub fn History.pattern_on(self, shift: Shift) -> Pattern? {
+  // It's the group that their latest change gave them, or else the roster's.
+  claim if every change in @changes { change.shift > shift } { result == @start }
+  claim every at, change in @changes {
+    if change.shift <= shift and (at + 1 == @changes.size or @changes[at + 1].shift > shift) {
+      result == change.pattern()
+    }
+  }
+
   made = @changes.partition_point(change => change.shift <= shift)
   if made == 0 { @start } else { @changes[made - 1].pattern() }
 }
@@ -78,8 +88,15 @@ inline fn History.group_duty(self, shift: Shift) -> Duty {
 // Returns the shifts in the 27 days from each change, in order. On any other, the member has been
 // in one group for all the days that the rules look back on, and one group alone keeps the rules.
 fn History.unsettled_shifts(self) -> List<Shift> {
+  claim is_rising(result)
+  claim every shift: Shift { result.has(shift) or is_settled(@changes, shift) }
+
   var shifts = List<Shift>(), done: Shift = 0
-  for change in @changes {
+  for at, change in @changes {
+    invariant is_rising(shifts) and every shift in shifts { shift < done }
+    invariant done == if at == 0 { 0 } else { @changes[at - 1].shift + 27 }
+    invariant every shift: Shift { shifts.has(shift) or is_settled(@changes[..at], shift) }
+
     for shift in max(done, change.shift)..change.shift + period_days { shifts.push(shift) }
     done = change.shift + period_days
   }
@@ -89,22 +106,82 @@ fn History.unsettled_shifts(self) -> List<Shift> {
 
 // A history, with the transition days that it calls for.
 pub type Career { pub readonly history: History, pub readonly transition_days: Set<Shift> }
+  claim every shift: Shift { is_decided(@history, @transition_days, shift) }
+  claim @history.keeps_spacing()
+
+// A shift is a transition day if, and only if, it's due to be worked and that would break a rule.
+spec fn is_decided(history: History, days: Set<Shift>, shift: Shift) -> Bool {
+  days.has(shift) == (history.group_duty(shift) is :working and breaks_a_rule(history, days, shift))
+}
+
+spec fn breaks_a_rule(history: History, days: Set<Shift>, shift: Shift) -> Bool {
+  works(history, days, shift - 1)
+    or works(history, days, shift - 2)
+    or 24 * (count_worked(history, days, shift / 27 * 27, shift) + 1) > 204
+}
+
+spec fn works(history: History, days: Set<Shift>, shift: Int) -> Bool {
+  Shift.of(shift) is some(known) and history.group_duty(known) is :working and not days.has(known)
+}
+
+spec fn count_worked(history: History, days: Set<Shift>, from: Int, to: Int) -> Int {
+  range_list(from, to).count(shift => works(history, days, shift))
+}
+
+spec fn History.keeps_spacing(self) -> Bool {
+  every earlier: Shift, later: Shift { not @are_too_close(earlier, later) }
+}
+
+spec fn History.are_too_close(self, earlier: Shift, later: Shift) -> Bool {
+  @group_duty(earlier) is :kelly_day
+    and @group_duty(later) is :kelly_day
+    and @pattern_on(later) is some(pattern)
+    and 0 < later - earlier < 3 * pattern.spacing
+}
 
 // Two kelly days that are closer than the spacing. The line is of the last change before the later.
 pub data TooClose { line: Size, earlier: Shift, later: Shift }
 
 pub fn Career.new(take history: History) -> Career {
+  claim succeeds == history.keeps_spacing()
+  claim if succeeds { result.history == history }
+  claim if fails TooClose { earlier: one, later: other, .. } { history.are_too_close(one, other) }
+
   unsettled = history.unsettled_shifts()
-  for later in unsettled {
+  for at, later in unsettled {
+    invariant every checked in unsettled[..at], earlier: Shift {
+      not history.are_too_close(earlier, checked)
+    }
+
     if history.kelly_day_too_soon_before(later) is some(earlier) {
       cause = history.changes.last_where(change => change.shift <= later)
       fail TooClose { line: cause?.line else panic("a change unsettled it"), earlier, later }
     }
   }
 
+  prove every earlier: Shift, later: Shift { not history.are_too_close(earlier, later) } by {
+    settled_keeps_spacing(history, earlier, later)
+  }
+
   var days = Set<Shift>()
-  for shift in unsettled {
+  for at, shift in unsettled {
+    invariant every day: Shift {
+      if days.has(day) { unsettled[..at].has(day) }
+    }
+
+    invariant every day in unsettled[..at] { is_decided(history, days, day) }
+
+    spec before = days
     if history.group_duty(shift) is :working and must_rest(history, days, shift) { days.add(shift) }
+    prove every day in unsettled[..at + 1] {
+      breaks_a_rule(history, days, day) == breaks_a_rule(history, before, day)
+    } by {
+      rules_look_only_back(history, days, history, before, day)
+    }
+  }
+
+  prove every shift: Shift { is_decided(history, days, shift) } by {
+    settled_breaks_no_rule(history, days, shift)
   }
 
   Career { history, transition_days: days }
@@ -112,6 +189,11 @@ pub fn Career.new(take history: History) -> Career {
 
 // If this shift is a kelly day, returns an earlier one that's closer to it than the spacing.
 fn History.kelly_day_too_soon_before(self, shift: Shift) -> Shift? {
+  claim if result is some(found) { @are_too_close(found, shift) }
+  claim if result is none {
+    every other: Shift { not @are_too_close(other, shift) }
+  }
+
   pattern = try @pattern_on(shift)
   if pattern.duty(shift) is not :kelly_day { return none }
   for earlier in max(shift - rotation.platoon_count * pattern.spacing + 1, 0)..shift {
@@ -123,12 +205,18 @@ fn History.kelly_day_too_soon_before(self, shift: Shift) -> Shift? {
 
 // Says whether working this shift would break a rule, given the transition days before it.
 fn must_rest(history: History, days: Set<Shift>, shift: Shift) -> Bool {
+  claim result == breaks_a_rule(history, days, shift)
+
   period_start = rotation.period_start(rotation.period_of(shift))
   hours_worked(history, days, max(shift - rest_days, 0), shift) > 0
     or hours_worked(history, days, period_start, shift) + shift_hours > cap_hours
 }
 
 fn hours_worked(history: History, days: Set<Shift>, from: Shift, until: Int) -> Int {
+  require from <= until <= 27_000_000
+
+  claim result == 24 * count_worked(history, days, from, until)
+
   var hours = 0
   for shift in from..until {
     if duty_with(history, days, shift) is :working { hours += shift_hours }
@@ -146,7 +234,15 @@ inline fn duty_with(history: History, days: Set<Shift>, shift: Shift) -> Duty {
   if duty is :working and days.has(shift) { :transition_day } else { duty }
 }
 
-pub fn Career.duty(self, shift: Shift) -> Duty { duty_with(@history, @transition_days, shift) }
+pub fn Career.duty(self, shift: Shift) -> Duty {
+  // Kelly days are exactly those of that day's group, and only that day's platoon has any duty.
+  spec group = @history.pattern_on(shift)
+  claim (result is :kelly_day) == (group is some(own) and own.duty(shift) is :kelly_day)
+  claim (result is not :off) == (group is some(own) and shift % 3 == own.platoon.first_shift)
+  claim (result is :transition_day) == @transition_days.has(shift)
+
+  duty_with(@history, @transition_days, shift)
+}
 
 // Returns the period's shifts on which the member has this duty.
 pub fn Career.shifts_with(self, period: Period, duty: Duty) -> List<Shift> {
@@ -168,6 +264,7 @@ pub fn Career.hours(self, period: Period) -> Int {
   claim result <= 204
 
   start = rotation.period_start(period)
+  proof period_keeps_the_cap(self, period, start + 27)
   hours_worked(@history, @transition_days, start, start + period_days)
 }
 
@@ -177,4 +274,50 @@ spec fn Career.has(self, duty: Duty, shift: Int) -> Bool {
 
 spec fn Career.shifts_worked(self, from: Int, to: Int) -> Int {
   range_list(from, to).count(shift => @has(:working, shift))
+}
+
+pub proof fn everyone_gets_48_hours_off(career: Career, shift: Shift, later: Shift) {
+  require career.duty(shift) is :working
+
+  claim if shift < later <= shift + 2 { career.duty(later) is not :working }
+}
+
+pub proof fn kelly_days_are_never_too_close(
+  career: Career,
+  spacing: Spacing,
+  earlier: Shift,
+  later: Shift,
+) {
+  require career.history.has_spacing(spacing) and earlier < later
+  require career.duty(earlier) is :kelly_day and career.duty(later) is :kelly_day
+
+  claim later - earlier >= 3 * spacing
+
+  prove not career.history.are_too_close(earlier, later)
+}
+
+// So all that's proved of a Pattern holds for a member who has no changes.
+pub proof fn without_changes_the_group_decides(career: Career, pattern: Pattern, shift: Shift) {
+  require career.history.start == pattern and career.history.changes.is_empty()
+
+  claim career.duty(shift) == pattern.duty(shift)
+
+  settled_breaks_no_rule(career.history, career.transition_days, shift)
+}
+
+// Whatever changes are added, removed or edited after a shift, the duty on that shift is the same.
+pub proof fn later_changes_leave_the_past(one: Career, other: Career, shift: Shift) {
+  require one.history.start == other.history.start
+  require one.history.changes.filter(change => change.shift <= shift)
+    == other.history.changes.filter(change => change.shift <= shift)
+
+  claim one.duty(shift) == other.duty(shift)
+
+  prove every day: Shift {
+    if day <= shift { one.history.pattern_on(day) == other.history.pattern_on(day) }
+  } by {
+    same_changes_same_group(one.history, other.history, shift, day)
+  }
+
+  same_groups_same_days(one, other, shift + 1)
 }

@@ -63,11 +63,11 @@ pub fn period_end(period: Period) -> Shift { period_start(period) + period_days 
 
 pub fn period_of(shift: Shift) -> Period { shift / period_days }
 
-spec fn Pattern.has(self, duty: Duty, shift: Int) -> Bool {
+pub spec fn Pattern.has(self, duty: Duty, shift: Int) -> Bool {
   Shift.of(shift) is some(known) and @duty(known) == duty
 }
 
-spec fn Pattern.shifts_worked(self, from: Int, to: Int) -> Int {
+pub spec fn Pattern.shifts_worked(self, from: Int, to: Int) -> Int {
   range_list(from, to).count(shift => @has(:working, shift))
 }
 

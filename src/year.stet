@@ -58,7 +58,7 @@ pub fn Year.shifts(self) -> List<Shift> {
 }
 
 pub fn Year.has(self, shift: Shift) -> Bool {
-  claim result == @shifts().has(shift)
+  claim result == (27 * @first_period <= shift < 27 * @last_period + 27)
 
   @first_period <= rotation.period_of(shift) <= @last_period
 }

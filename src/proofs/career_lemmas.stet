@@ -1,0 +1,125 @@
+// The lemmas behind a career's claims.
+part of career
+
+spec fn is_rising(shifts: [Shift]) -> Bool {
+  every later in 0..shifts.size, earlier in 0..later { shifts[earlier] < shifts[later] }
+}
+
+// No change was made on this shift, or on the 26 before it.
+spec fn is_settled(changes: [Change], shift: Shift) -> Bool {
+  every change in changes { not change.shift <= shift < change.shift + 27 }
+}
+
+pub proof fn only_a_change_alters_the_group(history: History, earlier: Shift, later: Shift) {
+  claim if earlier <= later
+      and every change in history.changes { not earlier < change.shift <= later } {
+    history.pattern_on(earlier) == history.pattern_on(later)
+  }
+}
+
+proof fn settled_keeps_spacing(history: History, earlier: Shift, later: Shift) {
+  claim if is_settled(history.changes, later) { not history.are_too_close(earlier, later) }
+
+  only_a_change_alters_the_group(history, earlier, later)
+  if history.pattern_on(earlier) is some(pattern) and pattern.duty(earlier) is :kelly_day {
+    rotation.kelly_days_keep_their_spacing(pattern, earlier, later)
+  }
+}
+
+proof fn settled_breaks_no_rule(history: History, days: Set<Shift>, shift: Shift) {
+  claim if is_settled(history.changes, shift) and history.group_duty(shift) is :working {
+    not breaks_a_rule(history, days, shift)
+  }
+
+  if is_settled(history.changes, shift)
+      and history.pattern_on(shift) is some(pattern)
+      and pattern.duty(shift) is :working {
+    prove every day: Shift {
+      if shift - 27 < day <= shift { history.pattern_on(day) == pattern }
+    } by {
+      only_a_change_alters_the_group(history, day, shift)
+    }
+
+    start = shift / 27 * 27
+    prove every day in shift - 26..shift {
+      if works(history, days, day) { pattern.has(:working, day) }
+    }
+
+    prove not works(history, days, shift - 1) and not works(history, days, shift - 2)
+    prove count_worked(history, days, start, shift) <= pattern.shifts_worked(start, shift)
+    prove pattern.shifts_worked(start, shift + 1) == pattern.shifts_worked(start, shift) + 1
+    prove pattern.shifts_worked(start, shift + 1) <= pattern.shifts_worked(start, start + 27)
+    rotation.any_27_days_keep_the_cap(pattern, start)
+  }
+}
+
+proof fn rules_look_only_back(
+  one: History,
+  one_days: Set<Shift>,
+  other: History,
+  other_days: Set<Shift>,
+  shift: Shift,
+) {
+  require every day in -2..shift { works(one, one_days, day) == works(other, other_days, day) }
+
+  claim breaks_a_rule(one, one_days, shift) == breaks_a_rule(other, other_days, shift)
+
+  start = shift / 27 * 27
+  prove count_worked(one, one_days, start, shift) == count_worked(other, other_days, start, shift)
+}
+
+proof fn period_keeps_the_cap(career: Career, period: Period, to: Int) {
+  require 27 * period <= to <= 27 * period + 27
+  decreases to
+
+  claim 24 * count_worked(career.history, career.transition_days, 27 * period, to) <= 204
+
+  if to > 27 * period {
+    period_keeps_the_cap(career, period, to - 1)
+    prove is_decided(career.history, career.transition_days, to - 1)
+    prove (to - 1) / 27 == period
+  }
+}
+
+proof fn same_changes_same_group(one: History, other: History, last: Shift, shift: Shift) {
+  require one.start == other.start
+  require one.changes.filter(change => change.shift <= last)
+    == other.changes.filter(change => change.shift <= last)
+
+  claim if shift <= last { one.pattern_on(shift) == other.pattern_on(shift) }
+
+  made = one.changes.partition_point(change => change.shift <= last)
+  other_made = other.changes.partition_point(change => change.shift <= last)
+  prove one.changes.filter(change => change.shift <= last) == one.changes[..made]
+  prove other.changes.filter(change => change.shift <= last) == other.changes[..other_made]
+  prove made == other_made
+  prove every at in 0..made { one.changes[at] == other.changes[at] }
+}
+
+proof fn same_groups_same_days(one: Career, other: Career, until: Int) {
+  require 0 <= until <= 27_000_000
+  require every day: Shift {
+    if day < until { one.history.pattern_on(day) == other.history.pattern_on(day) }
+  }
+
+  decreases until
+
+  claim every day: Shift {
+    if day < until {
+      one.transition_days.has(day) == other.transition_days.has(day)
+    }
+  }
+
+  if until > 0 {
+    same_groups_same_days(one, other, until - 1)
+    rules_look_only_back(
+      one.history,
+      one.transition_days,
+      other.history,
+      other.transition_days,
+      until - 1,
+    )
+    prove is_decided(one.history, one.transition_days, until - 1)
+    prove is_decided(other.history, other.transition_days, until - 1)
+  }
+}
