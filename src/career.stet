@@ -39,6 +39,13 @@ pub fn History.new(name: Str, start: Pattern?) -> History { History { name, star
 pub fn History.add(edit self, change: Change) {
   proved require every earlier in @changes { earlier.shift <= change.shift }
 
+  claim @name == old @name and @start == old @start
+  claim @changes == if succeeds { old @changes + [change] } else { old @changes }
+
+  // Only someone who isn't a member can join, and any other change has to alter something.
+  spec before = (old self).pattern_on(change.shift)
+  claim succeeds == ((change.action is :join(_)) == (before is none) and change.pattern() != before)
+
   match (@pattern_on(change.shift), change.action) {
     (some(_), :join(_)) => fail Misfit.already_member
     (none, :move(_) | :leave) => fail Misfit.not_member

@@ -2,7 +2,7 @@
 import csv
 import time { Date }
 import ./career { Action, Career, Change, History }
-import ./roster { as_seen }
+import ./roster { as_seen, name_key }
 import ./rotation { Spacing }
 import ./schedule { Member }
 
@@ -46,26 +46,146 @@ fn date_text(date: Date?) -> Text { date.map(known => "{known}") else "a day in 
 
 // Returns the roster's members in its order, and then newcomers in the order that they first join.
 pub fn apply(members: [Member], entries: [Entry], first_shift: Date) -> List<Career> {
-  var histories = Map<Text, History>()
-  for member in members {
-    histories[roster.name_key(member.name)] = History.new(member.name, member.pattern)
+  proved require roster.has_no_repeats(members)
+
+  claim if succeeds {
+    are_histories_of(result.map(career => career.history), members, by_date(entries))
   }
 
-  for Entry { name, change } in entries.sorted_by(entry => entry.change.shift) {
-    edit history = histories.get_or_insert(roster.name_key(name), History.new(name, none))
+  claim every spacing: Spacing {
+    if succeeds and all_have_spacing(members, entries, spacing) {
+      every career in result { career.history.has_spacing(spacing) }
+    }
+  }
+
+  histories = histories_of(members, by_date(entries))
+  careers = histories.map(history => Career.new(history)) catch close {
+    (earlier, later) = (first_shift.plus_days(close.earlier), first_shift.plus_days(close.later))
+    fail Invalid { line: close.line, problem: :too_close(earlier, later) }
+  }
+
+  prove careers.map(career => career.history) == histories
+  prove every spacing: Spacing {
+    if all_have_spacing(members, entries, spacing) {
+      every history in histories { history.has_spacing(spacing) }
+    }
+  } by {
+    prove if have_spacing(entries, spacing) { have_spacing(by_date(entries), spacing) }
+    histories_keep_spacing(histories, members, by_date(entries), spacing)
+  }
+
+  careers
+}
+
+// A date's changes stay in the file's order.
+fn by_date(entries: [Entry]) -> List<Entry> {
+  claim is_permutation(result, entries) and is_by_date(result)
+
+  entries.sorted_by(entry => entry.change.shift)
+}
+
+spec fn is_by_date(entries: [Entry]) -> Bool {
+  every later in 0..entries.size, earlier in 0..later {
+    entries[earlier].change.shift <= entries[later].change.shift
+  }
+}
+
+pub spec fn have_spacing(entries: [Entry], spacing: Spacing) -> Bool {
+  every entry in entries { (entry.change.pattern()?.spacing else spacing) == spacing }
+}
+
+spec fn all_have_spacing(members: [Member], entries: [Entry], spacing: Spacing) -> Bool {
+  have_spacing(entries, spacing) and every member in members { member.pattern.spacing == spacing }
+}
+
+proof fn histories_keep_spacing(
+  histories: [History],
+  members: [Member],
+  entries: [Entry],
+  spacing: Spacing,
+) {
+  require are_histories_of(histories, members, entries)
+
+  claim if all_have_spacing(members, entries, spacing) {
+    every history in histories { history.has_spacing(spacing) }
+  }
+
+  if all_have_spacing(members, entries, spacing) {
+    prove every history in histories { history.has_spacing(spacing) } by {
+      own_changes_keep_spacing(name_key(history.name), entries, spacing)
+    }
+  }
+}
+
+proof fn own_changes_keep_spacing(key: Str, entries: [Entry], spacing: Spacing) {
+  claim if have_spacing(entries, spacing) {
+    every change in changes_of(key, entries) { (change.pattern()?.spacing else spacing) == spacing }
+  }
+}
+
+// Each person has one history, with their own row of the roster and all of their own changes, and
+// with nothing of anyone else's.
+spec fn are_histories_of(histories: [History], members: [Member], entries: [Entry]) -> Bool {
+  starts_with_roster(histories, members)
+    and every later in 0..histories.size, earlier in 0..later {
+      name_key(histories[earlier].name) != name_key(histories[later].name)
+    }
+    and every history in histories {
+      history.changes == changes_of(name_key(history.name), entries)
+    }
+    and every entry in entries {
+      any history in histories { name_key(history.name) == name_key(entry.name) }
+    }
+}
+
+spec fn starts_with_roster(histories: [History], members: [Member]) -> Bool {
+  members.size <= histories.size and every at, history in histories {
+    if at < members.size {
+      history.name == members[at].name and history.start == members[at].pattern
+    } else {
+      history.start is none
+    }
+  }
+}
+
+spec fn changes_of(key: Str, entries: [Entry]) -> List<Change> {
+  entries.filter(entry => name_key(entry.name) == key).map(entry => entry.change)
+}
+
+fn histories_of(members: [Member], entries: [Entry]) -> List<History> {
+  proved require roster.has_no_repeats(members) and is_by_date(entries)
+
+  claim if succeeds { are_histories_of(result, members, entries) }
+
+  var histories = Map<Text, History>()
+  for at, member in members {
+    invariant histories.size == at and starts_with_roster(histories.values(), members[..at])
+    invariant every key, history in histories {
+      key == name_key(history.name) and history.changes.is_empty()
+    }
+
+    histories[name_key(member.name)] = History.new(member.name, member.pattern)
+  }
+
+  for at, Entry { name, change } in entries {
+    invariant starts_with_roster(histories.values(), members)
+    invariant every key, history in histories { key == name_key(history.name) }
+    invariant every key, history in histories { history.changes == changes_of(key, entries[..at]) }
+    invariant every entry in entries[..at] { histories.has(name_key(entry.name)) }
+
+    edit history = histories.get_or_insert(name_key(name), History.new(name, none))
     history.add(change) catch misfit {
       fail Invalid { line: change.line, problem: :misfit(misfit) }
     }
   }
 
-  histories.map((_, history) => Career.new(history)) catch close {
-    (earlier, later) = (first_shift.plus_days(close.earlier), first_shift.plus_days(close.later))
-    fail Invalid { line: close.line, problem: :too_close(earlier, later) }
-  }
+  histories.values()
 }
 
 // Returns the changes in the file's order.
 pub fn parse(text: Str, first_shift: Date, spacing: Spacing) -> List<Entry> {
+  claim if succeeds { have_spacing(result, spacing) }
+
   read_entries(text, first_shift, spacing) catch e {
     fail match e {
       Invalid(invalid) => invalid
@@ -79,6 +199,8 @@ pub fn parse(text: Str, first_shift: Date, spacing: Spacing) -> List<Entry> {
 }
 
 fn read_entries(text: Str, first_shift: Date, spacing: Spacing) -> List<Entry> {
+  claim if succeeds { have_spacing(result, spacing) }
+
   var rows = csv.reader(text, ',')
   header = roster.read_header(edit rows)
   date_at = roster.find_column(header, "date", rows.line)
@@ -108,7 +230,7 @@ fn read_entries(text: Str, first_shift: Date, spacing: Spacing) -> List<Entry> {
     }
 
     // Changes come in any order, so nothing says which of a day's two would be first.
-    key = (roster.name_key(entry.name), Int(entry.change.shift))
+    key = (name_key(entry.name), Int(entry.change.shift))
     if line_of_change.get(key) is some(first_line) {
       fail Invalid { line, problem: :second_change(first_line) }
     }

@@ -34,14 +34,25 @@ pub type Headcount {
   pub readonly spacing: Spacing,
   sizes: [Int; 27],
 }
+  claim every day in 0..27 { @sizes[day] == count_first_off(@patterns, day) }
+  claim every one in @patterns { (one?.spacing else @spacing) == @spacing }
+
+spec fn count_first_off(patterns: [Pattern?], day: Int) -> Int {
+  patterns.count(one => one is some(pattern) and pattern.first_kelly_day() == day)
+}
 
 // Nobody is in a group at first.
 pub fn Headcount.new(people: Size, spacing: Spacing) -> Headcount {
+  claim result.patterns.size == people and result.spacing == spacing
+
   Headcount { patterns: List.filled(people, none), spacing, sizes: [0; 27] }
 }
 
 pub fn Headcount.place(edit self, person: Size, pattern: Pattern?) {
   require person < @patterns.size
+  proved require (pattern?.spacing else @spacing) == @spacing
+
+  claim @patterns == (old @patterns).with_item_at(person, pattern) and @spacing == old @spacing
 
   if @patterns[person] is some(left) { @sizes[left.first_kelly_day()] -= 1 }
   if pattern is some(joined) { @sizes[joined.first_kelly_day()] += 1 }
@@ -50,13 +61,30 @@ pub fn Headcount.place(edit self, person: Size, pattern: Pattern?) {
 
 // The shift is the one that a refusal names.
 pub fn Headcount.check(self, shift: Shift) {
+  claim succeeds == is_even(@patterns)
+  claim if fails Uneven { shift: named, largest: large, smallest: small } {
+    named == shift
+      and large.is_true_of(@patterns)
+      and small.is_true_of(@patterns)
+      and large.size > small.size + 1
+  }
+
   // Each group has one kelly day in the first cycle, and every later cycle repeats that one.
   var fullest: Shift = 0, emptiest: Shift = 0
   for day in 0..rotation.platoon_count * @spacing {
+    invariant fullest < 3 * @spacing and emptiest < 3 * @spacing
+    invariant every earlier in 0..day { @sizes[emptiest] <= @sizes[earlier] <= @sizes[fullest] }
+
     if @sizes[day] > @sizes[fullest] { fullest = day }
     if @sizes[day] < @sizes[emptiest] { emptiest = day }
   }
 
+  prove every day: Shift { count_off(@patterns, day) == @sizes[day % (3 * @spacing)] } by {
+    cycle_repeats(@patterns, @spacing, day)
+  }
+
+  prove count_off(@patterns, fullest) == @sizes[fullest]
+  prove count_off(@patterns, emptiest) == @sizes[emptiest]
   (largest, smallest) = (@group_off(fullest), @group_off(emptiest))
   if largest.size > smallest.size + 1 { fail Uneven { shift, largest, smallest } }
 }
@@ -64,9 +92,25 @@ pub fn Headcount.check(self, shift: Shift) {
 fn Headcount.group_off(self, day: Shift) -> GroupSize {
   require day < 3 * @spacing
 
+  claim result.is_true_of(@patterns) and result.size == @sizes[day]
+
   GroupSize {
     platoon: rotation.platoon_on(day),
     group: rotation.group_off(day, @spacing),
     size: @sizes[day],
+  }
+}
+
+proof fn cycle_repeats(patterns: [Pattern?], spacing: Spacing, shift: Shift) {
+  require every one in patterns { (one?.spacing else spacing) == spacing }
+
+  claim count_off(patterns, shift) == count_first_off(patterns, shift % (3 * spacing))
+
+  prove every pattern: Pattern {
+    if pattern.spacing == spacing {
+      (pattern.duty(shift) is :kelly_day) == (pattern.first_kelly_day() == shift % (3 * spacing))
+    }
+  } by {
+    cases spacing
   }
 }

@@ -52,7 +52,7 @@ pub fn parse(text: Str, spacing: Spacing) -> List<Member> {
   }
 }
 
-spec fn has_no_repeats(members: [Member]) -> Bool {
+pub spec fn has_no_repeats(members: [Member]) -> Bool {
   every later in 0..members.size, earlier in 0..later {
     name_key(members[earlier].name) != name_key(members[later].name)
   }

@@ -1,5 +1,5 @@
 // A whole department's rotation, which exists only if its kelly days are spread evenly.
-import ./career { Career }
+import ./career { Career, only_a_change_alters_the_group }
 import ./headcount { Headcount, Uneven }
 import ./rotation { Pattern, Platoon, Shift, Spacing }
 
@@ -35,14 +35,54 @@ pub fn Schedule.new(careers: [Career], spacing: Spacing) -> Schedule {
   }
 
   placed_on = people_to_place(careers)
+  last = placed_on.keys().max() else 0
+  prove every shift: Shift {
+    if placed_on.has(shift) { shift <= last }
+  }
+
+  prove every person, career in careers {
+    every change in career.history.changes {
+      is_listed(placed_on, change.shift, person) and change.shift <= last
+    }
+  }
+
   var count = Headcount.new(careers.size, spacing)
-  for shift in 0..=(placed_on.keys().max() else 0) {
-    people = placed_on.get(shift) else continue
-    for person in people {
+  for shift in 0..last + 1 {
+    invariant count.patterns.size == careers.size and count.spacing == spacing
+    invariant if shift > 0 { count.patterns == standing(careers, shift - 1) }
+    invariant every date in 0..shift { headcount.is_even(standing(careers, date)) }
+
+    prove every person, career in careers {
+      is_listed(placed_on, shift, person)
+        or count.patterns[person] == career.history.pattern_on(shift)
+    } by {
+      if shift > 0 {
+        only_a_change_alters_the_group(careers[person].history, shift - 1, shift)
+      }
+    }
+
+    people = placed_on.get(shift) else {
+      prove count.patterns == standing(careers, shift)
+      continue
+    }
+
+    for at, person in people {
+      invariant count.patterns.size == careers.size and count.spacing == spacing
+      invariant every other, career in careers {
+        people[at..].has(other) or count.patterns[other] == career.history.pattern_on(shift)
+      }
+
       count.place(person, careers[person].history.pattern_on(shift))
     }
 
+    prove count.patterns == standing(careers, shift)
     count.check(shift)
+  }
+
+  prove every date: Shift {
+    if date > last { standing(careers, date) == standing(careers, last) }
+  } by {
+    groups_stay_after_the_last_change(careers, last, date)
   }
 
   Schedule { careers, spacing }
@@ -50,13 +90,56 @@ pub fn Schedule.new(careers: [Career], spacing: Spacing) -> Schedule {
 
 // Lists everyone under the first shift, and then under each shift on which they have a change.
 fn people_to_place(careers: [Career]) -> Map<Shift, List<Size>> {
+  claim lists_all(result, careers)
+  claim every _, listed in result {
+    every person in listed { person < careers.size }
+  }
+
   var people = Map<Shift, List<Size>>()
   for person, career in careers {
+    invariant lists_all(people, careers[..person])
+    invariant every _, listed in people {
+      every one in listed { one < careers.size }
+    }
+
     people.get_or_insert(0, []).push(person)
-    for change in career.history.changes { people.get_or_insert(change.shift, []).push(person) }
+    for at, change in career.history.changes {
+      invariant lists_all(people, careers[..person]) and is_listed(people, 0, person)
+      invariant every made in career.history.changes[..at] { is_listed(people, made.shift, person) }
+      invariant every _, listed in people {
+        every one in listed { one < careers.size }
+      }
+
+      people.get_or_insert(change.shift, []).push(person)
+    }
   }
 
   people
+}
+
+spec fn lists_all(people: Map<Shift, List<Size>>, careers: [Career]) -> Bool {
+  every person, career in careers {
+    is_listed(people, 0, person)
+      and every change in career.history.changes { is_listed(people, change.shift, person) }
+  }
+}
+
+spec fn is_listed(people: Map<Shift, List<Size>>, shift: Shift, person: Int) -> Bool {
+  people.get(shift) is some(listed) and any one in listed { one == person }
+}
+
+proof fn groups_stay_after_the_last_change(careers: [Career], last: Shift, date: Shift) {
+  require every career in careers, change in career.history.changes { change.shift <= last }
+
+  claim if date > last { standing(careers, date) == standing(careers, last) }
+
+  prove every career in careers {
+    if date > last {
+      career.history.pattern_on(date) == career.history.pattern_on(last)
+    }
+  } by {
+    only_a_change_alters_the_group(career.history, last, date)
+  }
 }
 
 pub fn Schedule.spacing_days(self) -> Int { rotation.platoon_count * @spacing }
