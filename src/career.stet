@@ -75,6 +75,10 @@ pub spec fn History.has_spacing(self, spacing: Spacing) -> Bool {
 
 // Returns each group that they're in on these shifts, once.
 pub fn History.patterns_on(self, shifts: [Shift]) -> List<Pattern> {
+  claim every pattern: Pattern {
+    result.count_of(pattern) == Int(shifts.any(shift => @pattern_on(shift) == pattern))
+  }
+
   var patterns = List<Pattern>()
   for shift in shifts {
     if @pattern_on(shift) is some(pattern) { patterns.push_unique(pattern) }
@@ -84,6 +88,14 @@ pub fn History.patterns_on(self, shifts: [Shift]) -> List<Pattern> {
 }
 
 pub fn History.first_pattern_on(self, shifts: [Shift]) -> Pattern? {
+  claim (result is none) == every shift in shifts { @pattern_on(shift) is none }
+  claim every at, shift in shifts {
+    if @pattern_on(shift) is not none
+        and every earlier in shifts[..at] { @pattern_on(earlier) is none } {
+      result == @pattern_on(shift)
+    }
+  }
+
   @pattern_on(try shifts.first_where(shift => @pattern_on(shift) is not none))
 }
 

@@ -184,6 +184,11 @@ fn histories_of(members: [Member], entries: [Entry]) -> List<History> {
 
 // Returns the changes in the file's order.
 pub fn parse(text: Str, first_shift: Date, spacing: Spacing) -> List<Entry> {
+  // The first row is the header, and no other is lost unless it's blank.
+  claim if succeeds {
+    1 + result.size == roster.filled_rows(csv.without_bom(text, true)).size
+  }
+
   claim if succeeds { have_spacing(result, spacing) }
 
   read_entries(text, first_shift, spacing) catch e {
@@ -199,6 +204,8 @@ pub fn parse(text: Str, first_shift: Date, spacing: Spacing) -> List<Entry> {
 }
 
 fn read_entries(text: Str, first_shift: Date, spacing: Spacing) -> List<Entry> {
+  spec file_rows = roster.filled_rows(csv.without_bom(text, true))
+  claim if succeeds { 1 + result.size == file_rows.size }
   claim if succeeds { have_spacing(result, spacing) }
 
   var rows = csv.reader(text, ',')
@@ -211,6 +218,9 @@ fn read_entries(text: Str, first_shift: Date, spacing: Spacing) -> List<Entry> {
 
   var entries = List<Entry>(), line_of_change = Map<(Text, Int), Size>()
   while roster.next_filled_row(edit rows) {
+    invariant roster.is_plain_csv(rows)
+    invariant 1 + entries.size + roster.filled_rows(rows.remaining()).size == file_rows.size
+
     line = rows.line
     cells = rows.row
     roster.check_shape(cells, header.size, line)

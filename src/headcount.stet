@@ -24,7 +24,7 @@ pub spec fn is_even(patterns: [Pattern?]) -> Bool {
   every one: Shift, other: Shift { count_off(patterns, one) <= count_off(patterns, other) + 1 }
 }
 
-spec fn count_off(patterns: [Pattern?], shift: Shift) -> Int {
+pub spec fn count_off(patterns: [Pattern?], shift: Shift) -> Int {
   patterns.count(one => one is some(pattern) and pattern.duty(shift) is :kelly_day)
 }
 

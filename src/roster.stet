@@ -70,7 +70,7 @@ spec fn text_of(cell: [u8]) -> Str {
 
 // A row is left out only if all of its cells are blank. This says so apart from `next_filled_row`,
 // so that a slip there can't change the rule too.
-spec fn filled_rows(text: [u8]) -> List<Cells> {
+pub spec fn filled_rows(text: [u8]) -> List<Cells> {
   csv.table_of(text, ',').filter(cells => not is_blank_row(cells))
 }
 
@@ -170,6 +170,18 @@ pub spec fn is_plain_csv(rows: csv.Reader) -> Bool {
 // Returns the columns' names. A `named_reader` would refuse a blank row that isn't as wide as this.
 pub fn read_header(edit rows: csv.Reader) -> List<Text> {
   proved require is_plain_csv(rows)
+
+  claim is_plain_csv(rows)
+  spec ahead = filled_rows((old rows).remaining())
+  claim if succeeds and not result.is_empty() {
+    ahead.size > 0 and filled_rows(rows.remaining()) == ahead[1..]
+  }
+
+  claim if succeeds and not result.is_empty() {
+    ahead.size > 0
+      and ahead[0].size == result.size
+      and every at in 0..result.size { result[at] == column_name(text_of(ahead[0][at])) }
+  }
 
   headings = if next_filled_row(edit rows) { rows.row } else { List<Text>() }
   check_shape(headings, headings.size, rows.line)

@@ -167,6 +167,10 @@ pub fn Schedule.places_in(self, platoon: Platoon, shifts: [Shift]) -> List<Place
 
 // Returns everyone who's a member on any of these shifts, in the first group that they're in.
 pub fn Schedule.first_places(self, shifts: [Shift]) -> List<Place> {
+  claim is_permutation(result, @careers.filter_map(career => {
+    career.history.first_pattern_on(shifts).map(pattern => Place { career, pattern })
+  }))
+
   places = @careers.filter_map(career => {
     Place { career, pattern: try career.history.first_pattern_on(shifts) }
   })
@@ -175,7 +179,7 @@ pub fn Schedule.first_places(self, shifts: [Shift]) -> List<Place> {
 }
 
 pub fn Schedule.members_off(self, shift: Shift) -> Size {
-  claim result == @careers.count(career => career.duty(shift) is :kelly_day)
+  claim result == headcount.count_off(standing(@careers, shift), shift)
 
   @careers.count(career => career.duty(shift) is :kelly_day)
 }
