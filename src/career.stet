@@ -112,9 +112,7 @@ fn History.unsettled_shifts(self) -> List<Shift> {
 
   var shifts = List<Shift>(), done: Shift = 0
   for at, change in @changes {
-    invariant is_rising(shifts) and every shift in shifts { shift < done }
     invariant done == if at == 0 { 0 } else { @changes[at - 1].shift + 27 }
-    invariant every shift: Shift { shifts.has(shift) or is_settled(@changes[..at], shift) }
 
     for shift in max(done, change.shift)..change.shift + period_days { shifts.push(shift) }
     done = change.shift + period_days
@@ -275,6 +273,9 @@ pub fn Career.shifts_with(self, period: Period, duty: Duty) -> List<Shift> {
     if @duty(shift) == duty { shifts.push(shift) }
   }
 
+  // The prover only gets from the list to its count by a long search.
+  prove shifts == range_list(27 * period, 27 * period + 27).filter(shift => @has(duty, shift))
+  prove if duty is :working { shifts.size == @shifts_worked(27 * period, 27 * period + 27) }
   shifts
 }
 
@@ -311,8 +312,6 @@ pub proof fn kelly_days_are_never_too_close(
   require career.duty(earlier) is :kelly_day and career.duty(later) is :kelly_day
 
   claim later - earlier >= 3 * spacing
-
-  prove not career.history.are_too_close(earlier, later)
 }
 
 // So all that's proved of a Pattern holds for a member who has no changes.

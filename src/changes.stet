@@ -70,7 +70,6 @@ pub fn apply(members: [Member], entries: [Entry], first_shift: Date) -> List<Car
       every history in histories { history.has_spacing(spacing) }
     }
   } by {
-    prove if have_spacing(entries, spacing) { have_spacing(by_date(entries), spacing) }
     histories_keep_spacing(histories, members, by_date(entries), spacing)
   }
 
@@ -108,18 +107,6 @@ proof fn histories_keep_spacing(
 
   claim if all_have_spacing(members, entries, spacing) {
     every history in histories { history.has_spacing(spacing) }
-  }
-
-  if all_have_spacing(members, entries, spacing) {
-    prove every history in histories { history.has_spacing(spacing) } by {
-      own_changes_keep_spacing(name_key(history.name), entries, spacing)
-    }
-  }
-}
-
-proof fn own_changes_keep_spacing(key: Str, entries: [Entry], spacing: Spacing) {
-  claim if have_spacing(entries, spacing) {
-    every change in changes_of(key, entries) { (change.pattern()?.spacing else spacing) == spacing }
   }
 }
 

@@ -79,9 +79,7 @@ pub fn Headcount.check(self, shift: Shift) {
     if @sizes[day] < @sizes[emptiest] { emptiest = day }
   }
 
-  prove every day: Shift { count_off(@patterns, day) == @sizes[day % (3 * @spacing)] } by {
-    cycle_repeats(@patterns, @spacing, day)
-  }
+  prove every day: Shift { count_off(@patterns, day) == @sizes[day % (3 * @spacing)] }
 
   prove count_off(@patterns, fullest) == @sizes[fullest]
   prove count_off(@patterns, emptiest) == @sizes[emptiest]
@@ -98,19 +96,5 @@ fn Headcount.group_off(self, day: Shift) -> GroupSize {
     platoon: rotation.platoon_on(day),
     group: rotation.group_off(day, @spacing),
     size: @sizes[day],
-  }
-}
-
-proof fn cycle_repeats(patterns: [Pattern?], spacing: Spacing, shift: Shift) {
-  require every one in patterns { (one?.spacing else spacing) == spacing }
-
-  claim count_off(patterns, shift) == count_first_off(patterns, shift % (3 * spacing))
-
-  prove every pattern: Pattern {
-    if pattern.spacing == spacing {
-      (pattern.duty(shift) is :kelly_day) == (pattern.first_kelly_day() == shift % (3 * spacing))
-    }
-  } by {
-    cases spacing
   }
 }

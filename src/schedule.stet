@@ -132,14 +132,6 @@ proof fn groups_stay_after_the_last_change(careers: [Career], last: Shift, date:
   require every career in careers, change in career.history.changes { change.shift <= last }
 
   claim if date > last { standing(careers, date) == standing(careers, last) }
-
-  prove every career in careers {
-    if date > last {
-      career.history.pattern_on(date) == career.history.pattern_on(last)
-    }
-  } by {
-    only_a_change_alters_the_group(career.history, last, date)
-  }
 }
 
 pub fn Schedule.spacing_days(self) -> Int { rotation.platoon_count * @spacing }

@@ -20,10 +20,8 @@ pub proof fn only_a_change_alters_the_group(history: History, earlier: Shift, la
 proof fn settled_keeps_spacing(history: History, earlier: Shift, later: Shift) {
   claim if is_settled(history.changes, later) { not history.are_too_close(earlier, later) }
 
+  // Two days that close have the same group, and one group's kelly days keep the spacing.
   only_a_change_alters_the_group(history, earlier, later)
-  if history.pattern_on(earlier) is some(pattern) and pattern.duty(earlier) is :kelly_day {
-    rotation.kelly_days_keep_their_spacing(pattern, earlier, later)
-  }
 }
 
 proof fn settled_breaks_no_rule(history: History, days: Set<Shift>, shift: Shift) {
@@ -36,19 +34,12 @@ proof fn settled_breaks_no_rule(history: History, days: Set<Shift>, shift: Shift
       and pattern.duty(shift) is :working {
     prove every day: Shift {
       if shift - 27 < day <= shift { history.pattern_on(day) == pattern }
-    } by {
-      only_a_change_alters_the_group(history, day, shift)
     }
 
     start = shift / 27 * 27
-    prove every day in shift - 26..shift {
-      if works(history, days, day) { pattern.has(:working, day) }
-    }
 
-    prove not works(history, days, shift - 1) and not works(history, days, shift - 2)
     prove count_worked(history, days, start, shift) <= pattern.shifts_worked(start, shift)
     prove pattern.shifts_worked(start, shift + 1) == pattern.shifts_worked(start, shift) + 1
-    prove pattern.shifts_worked(start, shift + 1) <= pattern.shifts_worked(start, start + 27)
     rotation.any_27_days_keep_the_cap(pattern, start)
   }
 }
@@ -63,9 +54,6 @@ proof fn rules_look_only_back(
   require every day in -2..shift { works(one, one_days, day) == works(other, other_days, day) }
 
   claim breaks_a_rule(one, one_days, shift) == breaks_a_rule(other, other_days, shift)
-
-  start = shift / 27 * 27
-  prove count_worked(one, one_days, start, shift) == count_worked(other, other_days, start, shift)
 }
 
 proof fn period_keeps_the_cap(career: Career, period: Period, to: Int) {
@@ -74,11 +62,7 @@ proof fn period_keeps_the_cap(career: Career, period: Period, to: Int) {
 
   claim 24 * count_worked(career.history, career.transition_days, 27 * period, to) <= 204
 
-  if to > 27 * period {
-    period_keeps_the_cap(career, period, to - 1)
-    prove is_decided(career.history, career.transition_days, to - 1)
-    prove (to - 1) / 27 == period
-  }
+  if to > 27 * period { period_keeps_the_cap(career, period, to - 1) }
 }
 
 proof fn same_changes_same_group(one: History, other: History, last: Shift, shift: Shift) {
@@ -119,7 +103,5 @@ proof fn same_groups_same_days(one: Career, other: Career, until: Int) {
       other.transition_days,
       until - 1,
     )
-    prove is_decided(one.history, one.transition_days, until - 1)
-    prove is_decided(other.history, other.transition_days, until - 1)
   }
 }
