@@ -16,7 +16,8 @@ The roster is a CSV file in UTF-8, with a row for each member. Other columns are
 
 - `--first-shift DATE` is platoon A's first shift, and begins the first work period. B works the next day, and C the day after.
 - `--spacing N` gives each member a kelly day every N of their platoon's shifts. It's 9 by default, and can be 2 to 9, since anything wider would break the cap. Kelly groups run from 1 to N. Group 1 is off on its platoon's first shift, group 2 on its second, and so on.
-- `--from DATE` shows a later year of the same rotation. Use it for next year, and keep `--first-shift` and `--spacing` as they were. Changing those, or a member's platoon or group, starts a new pattern, and the rules aren't checked across the change.
+- `--from DATE` shows a later year of the same rotation. Use it for next year, and keep `--first-shift` and `--spacing` as they were. Changing those, or editing the roster, starts a new pattern, and the rules aren't checked across the edit.
+- `--changes FILE` gives the hires, transfers and retirements since the first shift, as described below.
 
 A roster is refused if any two kelly groups, in any platoons, differ in size by more than one member. An empty group counts.
 
@@ -32,27 +33,61 @@ Each month has a table like this for each platoon. P1 and P2 are the hours in th
     Dana Jones        1 192 192 |  K 24 24 24 24 24 24 24 24 |  K 24
     Tom Brooks        2 192 192 | 24  K 24 24 24 24 24 24 24 | 24  K
 
-The pager is the one in `PAGER`, or else `less`. Output to a file or a pipe isn't paged. The exit code is 1 for a refused roster, 2 for a wrong command line or a file that can't be read, and 3 if the calendar couldn't be shown.
+The pager is the one in `PAGER`, or else `less`. Output to a file or a pipe isn't paged. The exit code is 1 for a refused roster or refused changes, 2 for a wrong command line or a file that can't be read, and 3 if the calendar couldn't be shown.
 
-## What one roster can't show
-- **One person under two different names.** Members are known by name, so someone who's listed as both Ann Lee and "Lee, Ann", or as both José and Jose, can be on two platoons and work 384 hours in a period.
-- **A change of a member's group or platoon, or of the first shift.** Check the work period of the change by hand. With a first shift of 2027-01-01, someone who moves from A9 to A1 on 2028-01-01 works 216 hours in P14, while both years' calendars say 192.
+## Hires, transfers and retirements
+Leave the roster as it stood at the first shift, and list what has happened since in a second CSV file, for `--changes`. It's read by the roster's rules, including the one about ditto marks.
+
+    date,name,change,platoon,kelly_group
+    2027-03-03,Ann Lee,move,A,1
+    2027-06-01,Cy Dunn,leave,,
+    2027-06-01,Eve Park,join,B,4
+
+Changes come in any order, and take effect as their date's shift begins. All are checked and applied, whatever year is shown. Someone who leaves and rejoins is one member, under their earliest spelling.
+
+A shift that isn't a kelly day becomes a *transition day* if working it would leave under 48 hours off since the last shift worked, or exceed that period's cap. It's off duty, with no hours. A month's table shows it as T, and has a row for each group that a member is in, with a dash under the shifts outside it. The hours are the member's total for the period, on all platoons. Below a member's own table come their changes and transition days.
+
+                               | Tu Fr Mo Th Su We Sa | Tu Fr Mo
+    Platoon A    Group  P3  P4 |  2  5  8 11 14 17 20 | 23 26 29
+    Ann Lee          1 192 192 |  - 24 24 24 24 24  T |  K 24 24
+    Bob Ray          2 192 192 | 24 24 24 24 24 24 24 | 24  K 24
+    Ann Lee          9 192 192 | 24  -  -  -  -  -  - |  -  -  -
+
+The changes are refused, with the line, for:
+- a bad cell, a date before the first shift, or a leave with a platoon or group
+- a member's second change on one date
+- a current member's join, anyone else's move or leave, or a move that changes nothing
+- a change that brings two of a member's kelly days closer than the spacing, which is 27 days at a spacing of 9. The message gives both dates. A longer wait is fine.
+
+They're also refused, with the date, if two groups differ by more than one member after all of that date's changes.
+
+## What the program can't see
+- **One person under two different names.** Members are known by name, so someone who's listed or joins as both Ann Lee and "Lee, Ann", or as both José and Jose, can be on two platoons and work 384 hours in a period.
+- **An edit of the roster, or a new first shift.** With a first shift of 2027-01-01, someone whose row is edited from A9 to A1 on 2028-01-01 works 216 hours in P14, while both years' calendars say 192. Put the move in the changes instead. For a new first shift or spacing, check that work period by hand.
 
 ## What's proved
-These hold for every platoon, group and spacing, with shifts counted by number from the first. They're about a member who is on the roster once, and stays in one platoon and group:
-- Nobody works more than 204 hours in a work period, or in any other 27 shift days in a row.
-- A member's hours in a period are 24 times the shifts that they work. The shifts and kelly days that are found for their own page are exactly theirs in that period.
-- A member's kelly days fall only on their own platoon's shifts, and they work all of its other shifts.
-- Group N's first kelly day is its platoon's Nth shift. Each kelly day is followed by the next at exactly the stated spacing, and never sooner.
-- The group that's worked out for a day in the month's grid is the only one in that platoon that doesn't work it.
+These hold for every member, across any changes that are accepted, with shifts counted by number from the first:
+- Nobody works more than 204 hours in a work period.
 - Every shift worked is followed by at least 48 hours off.
+- A member's hours in a period are 24 times the shifts that they work. The shifts and kelly days that are found for their own page are exactly theirs in that period.
+- A member is in the group that their latest change gave them, or else the roster's. Their kelly days are exactly those of that day's group. Each of that platoon's other shifts is worked or is a transition day, and they have no duty on any other.
+- A shift is a transition day if, and only if, it's due to be worked and working it would break the cap or the 48 hours.
+- No two of a member's kelly days are closer than the spacing. A refusal for that has two kelly days that really would be. Its line, and turning those days into dates, are only tested.
+- A change never alters a member's duty on an earlier date. Each member is given all of their own changes and nobody else's, and their duty depends on nothing but those and their row of the roster.
 
-These hold for every roster:
+These hold for every platoon, group and spacing, for a member who has no changes:
+- They have no transition days, and work no more than 204 hours in any 27 shift days in a row.
+- Group N's first kelly day is its platoon's Nth shift. Each kelly day is followed by the next at exactly the stated spacing.
+- The group that's worked out for a day in the month's grid is the only one in that platoon that doesn't work it.
+
+These hold for every roster and file of changes:
 - A roster that's accepted has at least one member, and all of its members have the stated spacing.
 - Every row below its header becomes one member, in order, with that row's name, platoon and kelly group. A row is skipped only if all of its cells are blank. This is about rows as CSV defines them, so catching those that ditto marks have joined is only tested. So is reading a single heading or cell as it looks, which decides what's blank.
 - It has no name twice. Telling which spellings are the same name is only tested, and one person under two different names isn't noticed.
-- A list of members becomes a schedule if, and only if, the numbers off on kelly days on any two shifts differ by one at most. A refusal gives the true sizes of two groups that differ by more.
-- A platoon's list has each of its members once, and nobody else. Their order is only tested.
+- An accepted file of changes gives as many changes as it has rows below its header that aren't blank. What's read from each row is only tested.
+- A join is accepted only for someone who isn't a member, a move or a leave only for someone who is, and a move only to another group.
+- Members and their changes become a schedule if, and only if, on every date the groups as they then stand would put the same number off on every shift, give or take one. A refusal gives the true sizes, on its date, of two groups that differ by more.
+- The list for a platoon's table has each member once for each of its groups that they're in on the table's shifts, and nobody else. The list for "Member by member" has once everyone who's a member on any of its dates, under their first group. The order of both is only tested.
 
 These hold for every first shift and start date:
 - A year has exactly the work periods that the 366 days from its start touch, and all of their shifts. It's refused only if it would begin before the first shift or run past the year 9999.
@@ -60,7 +95,8 @@ These hold for every first shift and start date:
 - Each of the year's shifts is in exactly one month, the one that its date is in, and that month lists its work period.
 
 ## What's only tested
-The proofs stop before any text is written, and don't say which rosters are refused. So these are only tested:
+The proofs stop before any text is written, and don't say which files are refused as they're read. So these are only tested:
 - **The pages.** The tests read the whole printed calendar back, and hold it to the rules above: every month's grid and tables, the summary and every member's own page. They use generated rosters, spacings and dates. Written-out cases add a later year at every spacing, empty groups, empty platoons, groups of ten or eleven, and the years 0 and 9999.
 - **Reading the roster,** including that a good one is accepted, the rule about joined rows, and the messages for a bad one. Stray quotes are tried in every pair of cells of small rosters, and ditto marks in generated ones.
-- **The command line,** the exit codes and the pager. One script runs a pager on a real terminal, and another runs a roster of 20,000.
+- **The pages and refusals with changes.** Drawn joins, moves and leaves are put through a slow model that goes a day at a time. The program has to refuse the same ones for close kelly days or uneven groups, and print the same platoon tables and members' pages. Bad cells, second changes on one date and the other messages have written-out cases.
+- **The command line,** the exit codes and the pager. One script runs a pager on a real terminal, another runs a roster of 20,000, and a third runs 100,000 changes that reach the year 9999.
