@@ -1,19 +1,20 @@
 # Notes
 
 ## Open questions
-None.
+- **Should a recall be allowed to cause overtime?** At a spacing of 9, a member already works 192 hours in a full period, so any recall would make it 216. We keep the cap. If the recall is before the period's last shift, it's accepted, and that last shift becomes a transition day, which leaves that shift one short. If the recalled shift would itself be the ninth, the recall is refused, so someone who works the whole period in group 9 can't be recalled. The other choices are to refuse both kinds, or to let recalls go over the cap.
 
 ## Rules that must always hold
 These hold across any changes.
 1. Nobody works more than 204 hours in a 27-day work period.
 2. On each date, after all of its changes, the kelly groups have the same number of members, give or take one.
 3. My kelly days fall only on the shifts of the platoon that I'm in that day.
-4. No two of my kelly days are closer than the stated spacing, counted in days. While I stay in one group, they come at exactly that spacing.
+4. No two of my kelly days are closer than the stated spacing, counted in days. While I stay in one group, they come at exactly that spacing, apart from those that I'm recalled on.
 5. My hours in a period are 24 times the shifts that I work.
 6. After 24 hours on, I get at least 48 off.
 7. If a roster is accepted, everyone who has a row in it is on the calendar, with the platoon and kelly group of their own row, until a change of their own says otherwise.
 8. A change never alters anyone's duty on an earlier date, or anyone else's at all.
 9. A run without `--changes` has no transition days, and its calendar and refusals say nothing of changes.
+10. An accepted recall is always a shift worked, on what would have been my own kelly day.
 
 ## Other rules
 - "Give or take one" is strict: the largest kelly group has at most one more member than the smallest, across all three platoons.
@@ -40,10 +41,12 @@ These hold across any changes.
 - The changes are read by the roster's rules for headings, rows, cells and names. A date is written as 2027-03-03, and the kind of change may be in either case. The file needs its header, but may have no changes.
 - Someone who leaves and rejoins is one member, under their earliest spelling. Their hours, rest and kelly days from before they left still count.
 - A shift that isn't a kelly day is a transition day if working it would leave under 48 hours off since the last shift worked, or exceed its period's cap. It has no hours, and isn't a kelly day.
-- Only kelly days that a member really has can be too close, so a later change can mend an earlier one. The refusal names the change that put them in the group of the later day, even if that day is past the year 9999.
-- Changes on the first shift's date count before the groups are compared, so they can mend an uneven roster. If that date has none, an uneven roster isn't blamed on the changes.
+- A recall is refused, with its line, if working that shift would leave under 48 hours off since the last shift worked, or exceed its period's cap. If both, the message gives the 48 hours. A recall that's accepted counts like any shift worked, so it can make a later shift a transition day.
+- A recalled member still counts in their group's size. So "Off on kelly" can differ by more than one between shifts, and no recall is refused for that.
+- Only kelly days that a member really has can be too close, so a later change can mend an earlier one, and so can a recall on either day. The refusal names the change that put them in the group of the later day, even if that day is past the year 9999.
+- Changes on the first shift's date count before the groups are compared, so they can mend an uneven roster. If that date has none, or only recalls, an uneven roster isn't blamed on the changes.
 - Everyone may leave. The calendar then has its grids, and no members.
-- Only one problem with the changes is reported. A bad row or a second change on one date comes first, by line. Then come a join, move or leave that doesn't fit, by date; kelly days that are too close, by member; and the first date with uneven groups.
+- Only one problem with the changes is reported. A bad row or a second change on one date comes first, by line. Then come a join, move, leave or recall that doesn't fit, by date; kelly days that are too close, or else a recall that breaks the 48 hours or the cap, by member; and the first date with uneven groups.
 - A month's platoon table has a row for each member and group that they're in on any of that platoon's shifts in the month. Its hours are the member's total for the period, on all platoons.
 - "Member by member" lists once everyone who's a member on any of the calendar's dates, under their platoon and group on the first such date.
 - No line of the calendar ends in a space.
