@@ -1,4 +1,4 @@
-// One member's duty on every shift, through their joins, moves and leaves.
+// One member's duty on every shift, through their joins, moves, leaves and recalls.
 part proofs/career_lemmas
 
 import ./rotation { Duty, Pattern, Period, Shift, Spacing, period_days, shift_hours }
@@ -9,15 +9,16 @@ const rest_days = 2
 // A shift that falls on a date. No two dates are further apart than this.
 pub type DatedShift = Int where 0 <= it <= 7_000_000
 
-pub type Action = join(Pattern) | move(Pattern) | leave
+pub type Action = join(Pattern) | move(Pattern) | leave | recall
 
 // It takes effect as its shift begins. The line is the one that it has in the changes file.
 pub data Change { shift: DatedShift, action: Action, line: Size }
 
+// Returns the group that it names.
 pub fn Change.pattern(self) -> Pattern? {
   match @action {
     :join(pattern) | :move(pattern) => pattern
-    :leave => none
+    :leave | :recall => none
   }
 }
 
@@ -26,12 +27,15 @@ pub type History {
   pub readonly name: Text,
   pub readonly start: Pattern?,
   pub readonly changes: List<Change> = [],
+
+  // Their group after each change, so that finding it needs no search back past their recalls.
+  groups: List<Pattern?> = [],
 }
   claim every later in 0..@changes.size, earlier in 0..later {
     @changes[earlier].shift <= @changes[later].shift
   }
 
-pub type Misfit = already_member | not_member | same_group
+pub type Misfit = already_member | not_member | same_group | not_kelly_day
 
 pub fn History.new(name: Str, start: Pattern?) -> History { History { name, start } }
 
@@ -42,30 +46,53 @@ pub fn History.add(edit self, change: Change) {
   claim @name == old @name and @start == old @start
   claim @changes == if succeeds { old @changes + [change] } else { old @changes }
 
-  // Only someone who isn't a member can join, and any other change has to alter something.
+  // A recall has to be on a kelly day of their group. Only someone who isn't a member can join, and
+  // a move or a leave has to alter something.
   spec before = (old self).pattern_on(change.shift)
-  claim succeeds == ((change.action is :join(_)) == (before is none) and change.pattern() != before)
+  claim succeeds
+    == if change.action is :recall {
+      before is some(own) and own.duty(change.shift) is :kelly_day
+    } else {
+      (change.action is :join(_)) == (before is none) and change.pattern() != before
+    }
 
-  match (@pattern_on(change.shift), change.action) {
+  group: Pattern? = match (@pattern_on(change.shift), change.action) {
     (some(_), :join(_)) => fail Misfit.already_member
-    (none, :move(_) | :leave) => fail Misfit.not_member
+    (none, :move(_) | :leave | :recall) => fail Misfit.not_member
     (some(current), :move(next)) if next == current => fail Misfit.same_group
-    else => @changes.push(change)
+    (some(current), :recall) if current.duty(change.shift) is :kelly_day => current
+    (some(_), :recall) => fail Misfit.not_kelly_day
+    else => change.pattern()
   }
+
+  @changes.push(change)
+  @groups.push(group)
 }
 
 // Returns none if they aren't a member on that shift.
 pub fn History.pattern_on(self, shift: Shift) -> Pattern? {
-  // It's the group that their latest change gave them, or else the roster's.
-  claim if every change in @changes { change.shift > shift } { result == @start }
+  // It's the group that their latest join, move or leave gave them, or else the roster's.
+  claim if every change in @changes { not change.regroups_by(shift) } { result == @start }
   claim every at, change in @changes {
-    if change.shift <= shift and (at + 1 == @changes.size or @changes[at + 1].shift > shift) {
+    if change.regroups_by(shift)
+        and every later in at + 1..@changes.size { not @changes[later].regroups_by(shift) } {
       result == change.pattern()
     }
   }
 
   made = @changes.partition_point(change => change.shift <= shift)
-  if made == 0 { @start } else { @changes[made - 1].pattern() }
+  if made == 0 { @start } else { @groups[made - 1] }
+}
+
+spec fn Change.regroups_by(self, shift: Shift) -> Bool {
+  @action is not :recall and @shift <= shift
+}
+
+pub fn History.is_recalled(self, shift: Shift) -> Bool {
+  claim result == any change in @changes { change.shift == shift and change.action is :recall }
+
+  made = @changes.partition_point(change => change.shift <= shift)
+  made > 0 and @changes[made - 1].shift == shift and @changes[made - 1].action is :recall
 }
 
 pub spec fn History.has_spacing(self, spacing: Spacing) -> Bool {
@@ -99,9 +126,10 @@ pub fn History.first_pattern_on(self, shifts: [Shift]) -> Pattern? {
   @pattern_on(try shifts.first_where(shift => @pattern_on(shift) is not none))
 }
 
-// The duty of the group that they're in, before any transition days.
-inline fn History.group_duty(self, shift: Shift) -> Duty {
-  @pattern_on(shift)?.duty(shift) else :off
+// The duty that their group and their recalls give them, before any transition days.
+inline fn History.due_duty(self, shift: Shift) -> Duty {
+  duty = @pattern_on(shift)?.duty(shift) else :off
+  if duty is :kelly_day and @is_recalled(shift) { :working } else { duty }
 }
 
 // Returns the shifts in the 27 days from each change, in order. On any other, the member has been
@@ -125,10 +153,11 @@ fn History.unsettled_shifts(self) -> List<Shift> {
 pub type Career { pub readonly history: History, pub readonly transition_days: Set<Shift> }
   claim every shift: Shift { is_decided(@history, @transition_days, shift) }
   claim @history.keeps_spacing()
+  claim @history.works_every_recall(@transition_days)
 
 // A shift is a transition day if, and only if, it's due to be worked and that would break a rule.
 spec fn is_decided(history: History, days: Set<Shift>, shift: Shift) -> Bool {
-  days.has(shift) == (history.group_duty(shift) is :working and breaks_a_rule(history, days, shift))
+  days.has(shift) == (history.due_duty(shift) is :working and breaks_a_rule(history, days, shift))
 }
 
 spec fn breaks_a_rule(history: History, days: Set<Shift>, shift: Shift) -> Bool {
@@ -138,11 +167,17 @@ spec fn breaks_a_rule(history: History, days: Set<Shift>, shift: Shift) -> Bool 
 }
 
 spec fn works(history: History, days: Set<Shift>, shift: Int) -> Bool {
-  Shift.of(shift) is some(known) and history.group_duty(known) is :working and not days.has(known)
+  Shift.of(shift) is some(known) and history.due_duty(known) is :working and not days.has(known)
 }
 
 spec fn count_worked(history: History, days: Set<Shift>, from: Int, to: Int) -> Int {
   range_list(from, to).count(shift => works(history, days, shift))
+}
+
+spec fn History.works_every_recall(self, days: Set<Shift>) -> Bool {
+  every change in @changes {
+    if change.action is :recall { not days.has(change.shift) }
+  }
 }
 
 spec fn History.keeps_spacing(self) -> Bool {
@@ -150,8 +185,8 @@ spec fn History.keeps_spacing(self) -> Bool {
 }
 
 spec fn History.are_too_close(self, earlier: Shift, later: Shift) -> Bool {
-  @group_duty(earlier) is :kelly_day
-    and @group_duty(later) is :kelly_day
+  @due_duty(earlier) is :kelly_day
+    and @due_duty(later) is :kelly_day
     and @pattern_on(later) is some(pattern)
     and 0 < later - earlier < 3 * pattern.spacing
 }
@@ -159,8 +194,14 @@ spec fn History.are_too_close(self, earlier: Shift, later: Shift) -> Bool {
 // Two kelly days that are closer than the spacing. The line is of the last change before the later.
 pub data TooClose { line: Size, earlier: Shift, later: Shift }
 
+pub type Limit = rest | cap
+
+// A recall whose own shift would break a limit.
+pub data Overworked { line: Size, limit: Limit }
+
 pub fn Career.new(take history: History) -> Career {
-  claim succeeds == history.keeps_spacing()
+  claim succeeds
+    == (history.keeps_spacing() and history.works_every_recall(shifts_to_sit_out(history)))
   claim if succeeds { result.history == history }
   claim if fails TooClose { earlier: one, later: other, .. } { history.are_too_close(one, other) }
 
@@ -180,6 +221,22 @@ pub fn Career.new(take history: History) -> Career {
     settled_keeps_spacing(history, earlier, later)
   }
 
+  // A recall has to be worked, so it's refused where any other shift would be a transition day.
+  days = shifts_to_sit_out(history)
+  for change in history.changes {
+    if change.action is :recall and days.has(change.shift) {
+      limit: Limit = if lacks_rest(history, days, change.shift) { :rest } else { :cap }
+      fail Overworked { line: change.line, limit }
+    }
+  }
+
+  Career { history, transition_days: days }
+}
+
+fn shifts_to_sit_out(history: History) -> Set<Shift> {
+  claim every shift: Shift { is_decided(history, result, shift) }
+
+  unsettled = history.unsettled_shifts()
   var days = Set<Shift>()
   for at, shift in unsettled {
     invariant every day: Shift {
@@ -189,7 +246,7 @@ pub fn Career.new(take history: History) -> Career {
     invariant every day in unsettled[..at] { is_decided(history, days, day) }
 
     spec before = days
-    if history.group_duty(shift) is :working and must_rest(history, days, shift) { days.add(shift) }
+    if history.due_duty(shift) is :working and must_rest(history, days, shift) { days.add(shift) }
     prove every day in unsettled[..at + 1] {
       breaks_a_rule(history, days, day) == breaks_a_rule(history, before, day)
     } by {
@@ -201,7 +258,7 @@ pub fn Career.new(take history: History) -> Career {
     settled_breaks_no_rule(history, days, shift)
   }
 
-  Career { history, transition_days: days }
+  days
 }
 
 // If this shift is a kelly day, returns an earlier one that's closer to it than the spacing.
@@ -211,10 +268,10 @@ fn History.kelly_day_too_soon_before(self, shift: Shift) -> Shift? {
     every other: Shift { not @are_too_close(other, shift) }
   }
 
+  if @due_duty(shift) is not :kelly_day { return none }
   pattern = try @pattern_on(shift)
-  if pattern.duty(shift) is not :kelly_day { return none }
   for earlier in max(shift - rotation.platoon_count * pattern.spacing + 1, 0)..shift {
-    if @group_duty(earlier) is :kelly_day { return earlier }
+    if @due_duty(earlier) is :kelly_day { return earlier }
   }
 
   none
@@ -225,8 +282,12 @@ fn must_rest(history: History, days: Set<Shift>, shift: Shift) -> Bool {
   claim result == breaks_a_rule(history, days, shift)
 
   period_start = rotation.period_start(rotation.period_of(shift))
-  hours_worked(history, days, max(shift - rest_days, 0), shift) > 0
+  lacks_rest(history, days, shift)
     or hours_worked(history, days, period_start, shift) + shift_hours > cap_hours
+}
+
+fn lacks_rest(history: History, days: Set<Shift>, shift: Shift) -> Bool {
+  hours_worked(history, days, max(shift - rest_days, 0), shift) > 0
 }
 
 fn hours_worked(history: History, days: Set<Shift>, from: Shift, until: Int) -> Int {
@@ -244,7 +305,7 @@ fn hours_worked(history: History, days: Set<Shift>, from: Shift, until: Int) -> 
 
 // This runs for every cell of the calendar, and is measurably faster inline.
 inline fn duty_with(history: History, days: Set<Shift>, shift: Shift) -> Duty {
-  duty = history.group_duty(shift)
+  duty = history.due_duty(shift)
 
   // Most members have none, and `has` would hash the shift even so.
   if days.is_empty() { return duty }
@@ -252,9 +313,11 @@ inline fn duty_with(history: History, days: Set<Shift>, shift: Shift) -> Duty {
 }
 
 pub fn Career.duty(self, shift: Shift) -> Duty {
-  // Kelly days are exactly those of that day's group, and only that day's platoon has any duty.
+  // Kelly days are exactly those of that day's group that they aren't recalled on, and only that
+  // day's platoon has any duty.
   spec group = @history.pattern_on(shift)
-  claim (result is :kelly_day) == (group is some(own) and own.duty(shift) is :kelly_day)
+  claim (result is :kelly_day)
+    == (group is some(own) and own.duty(shift) is :kelly_day and not @history.is_recalled(shift))
   claim (result is not :off) == (group is some(own) and shift % 3 == own.platoon.first_shift)
   claim (result is :transition_day) == @transition_days.has(shift)
 

@@ -119,3 +119,62 @@ test "at a closer spacing, some periods have two kelly days" {
   ann = career(Pattern { platoon: :a, group: 1, spacing: 7 }, [])
   expect [0, 1, 2, 3, 4].map(period => ann.hours(period)) == [168, 192, 192, 168, 192]
 }
+
+test "a recall is worked, and leaves the group and the other kelly days as they were" {
+  a1 = Pattern { platoon: :a, group: 1, spacing: 2 }
+  ann = career(a1, [(6, :recall), (12, :recall)])
+  expect ann.drawn(0, 25) == "K..W..W..W..W..W..K..W..K"
+  expect ann.history.pattern_on(each(6, 7, 12, 500)) == a1
+  expect ann.hours(0) == 144 and ann.shifts_with(0, :kelly_day) == [0, 18, 24]
+}
+
+test "a recall has to be on a kelly day of the group that the member is in that day" {
+  expect career(at(:a, 1), [(each(1, 2, 3), :recall)]) fails :not_kelly_day
+  expect career(at(:a, 1), [(1, :move(at(:b, 1))), (27, :recall)]) fails :not_kelly_day
+  expect career(at(:a, 1), [(2, :move(at(:b, 1))), (28, :recall)]).duty(28) is :working
+  expect career(none, [(0, :recall)]) fails :not_member
+  expect career(at(:a, 1), [(26, :leave), (27, :recall)]) fails :not_member
+}
+
+test "after a recall, a change still has to fit the member's group" {
+  expect career(at(:a, 1), [(0, :recall), (1, :move(at(:a, 1)))]) fails :same_group
+  expect career(at(:a, 1), [(0, :recall), (1, :join(at(:b, 1)))]) fails :already_member
+}
+
+test "a recall that would itself be a period's ninth shift is refused" {
+  expect career(at(:a, 9), [(24, :recall)]) fails Overworked { line: 2, limit: :cap }
+  expect career(none, [(3, :join(at(:a, 9))), (24, :recall)]).hours(0) == 192
+
+  a1 = Pattern { platoon: :a, group: 1, spacing: 8 }
+  expect career(a1, [(each(0, 24), :recall)]).hours(0) == 192
+  expect career(a1, [(0, :recall), (24, :recall)]) fails Overworked { line: 3, limit: :cap }
+}
+
+test "an earlier recall makes the period's ninth shift a transition day" {
+  ann = career(at(:a, 1), [(0, :recall)])
+  expect ann.drawn(0, 31) == "W..W..W..W..W..W..W..W..T..K..W"
+  expect ann.hours(0) == 192
+}
+
+test "a recall under 48 hours after a shift is refused" {
+  expect career(at(:a, 9), [(1, :move(at(:b, 2))), (4, :recall)]).drawn(0, 5) == "WT..W"
+  expect career(at(:c, 9), [(3, :move(at(:b, 2))), (4, :recall)]) fails Overworked {
+    line: 3,
+    limit: :rest,
+  }
+
+  expect career(at(:a, 9), [(4, :move(at(:c, 2))), (5, :recall)]) fails Overworked {
+    line: 3,
+    limit: :rest,
+  }
+}
+
+test "a shift under 48 hours after a recall is a transition day" {
+  expect career(at(:a, 1), [(0, :recall), (1, :move(at(:b, 9)))]).drawn(0, 5) == "WT..W"
+}
+
+test "a recalled day isn't a kelly day, so it isn't too close to one" {
+  move = (1, Action.move(at(:a, 3)))
+  expect career(at(:a, 1), [(0, :recall), move]).drawn(0, 7) == "W..W..K"
+  expect career(at(:a, 1), [move, (6, :recall)]).drawn(0, 7) == "K..W..W"
+}

@@ -1,7 +1,7 @@
 // Reads the changes, a CSV file with a row for each join, move or leave, and applies them.
 import csv
 import time { Date }
-import ./career { Action, Career, Change, History }
+import ./career { Action, Career, Change, History, Overworked, TooClose }
 import ./roster { as_seen, name_key }
 import ./rotation { Spacing }
 import ./schedule { Member }
@@ -18,6 +18,7 @@ pub type Problem =
   | second_change(first_line: Size)
   | misfit(career.Misfit)
   | too_close(earlier: Date?, later: Date?)
+  | overworked(career.Limit)
 
 pub data Invalid { line: Size, problem: Problem }
 
@@ -34,6 +35,9 @@ pub fn Invalid.message(self) -> Text {
     :misfit(:already_member) => "this person is already a member on that date"
     :misfit(:not_member) => "this person isn't a member on that date"
     :misfit(:same_group) => "this member is already in that platoon and kelly group"
+    :misfit(:not_kelly_day) => "that date isn't one of this member's kelly days"
+    :overworked(:rest) => "this recall would leave the member under 48 hours off"
+    :overworked(:cap) => "this recall would put the member over 204 hours in the work period"
     :too_close(earlier, later) =>
       "kelly days on {date_text(earlier)} and {date_text(later)} would be closer than the spacing"
   }
@@ -59,9 +63,14 @@ pub fn apply(members: [Member], entries: [Entry], first_shift: Date) -> List<Car
   }
 
   histories = histories_of(members, by_date(entries))
-  careers = histories.map(history => Career.new(history)) catch close {
-    (earlier, later) = (first_shift.plus_days(close.earlier), first_shift.plus_days(close.later))
-    fail Invalid { line: close.line, problem: :too_close(earlier, later) }
+  careers = histories.map(history => Career.new(history)) catch e {
+    fail match e {
+      TooClose { line, earlier, later } => Invalid {
+        line,
+        problem: :too_close(first_shift.plus_days(earlier), first_shift.plus_days(later)),
+      }
+      Overworked { line, limit } => Invalid { line, problem: :overworked(limit) }
+    }
   }
 
   prove careers.map(career => career.history) == histories

@@ -53,5 +53,6 @@ fn action_text(action: Action) -> Text {
     :join(pattern) => "join {pattern.platoon.letter}{pattern.group}"
     :move(pattern) => "move {pattern.platoon.letter}{pattern.group}"
     :leave => "leave"
+    :recall => "recall"
   }
 }

@@ -171,7 +171,9 @@ pub fn Schedule.first_places(self, shifts: [Shift]) -> List<Place> {
 }
 
 pub fn Schedule.members_off(self, shift: Shift) -> Size {
-  claim result == headcount.count_off(standing(@careers, shift), shift)
+  claim result
+    == headcount.count_off(standing(@careers, shift), shift)
+      - @careers.count(career => career.history.is_recalled(shift))
 
   @careers.count(career => career.duty(shift) is :kelly_day)
 }

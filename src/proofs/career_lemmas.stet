@@ -25,7 +25,7 @@ proof fn settled_keeps_spacing(history: History, earlier: Shift, later: Shift) {
 }
 
 proof fn settled_breaks_no_rule(history: History, days: Set<Shift>, shift: Shift) {
-  claim if is_settled(history.changes, shift) and history.group_duty(shift) is :working {
+  claim if is_settled(history.changes, shift) and history.due_duty(shift) is :working {
     not breaks_a_rule(history, days, shift)
   }
 
