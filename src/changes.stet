@@ -1,4 +1,5 @@
-// Reads the changes, a CSV file with a row for each join, move or leave, and applies them.
+// Reads the changes, a CSV file with a row for each join, move, leave or recall, and applies
+// them.
 import csv
 import time { Date }
 import ./career { Action, Career, Change, History, Overworked, TooClose }
@@ -15,6 +16,7 @@ pub type Problem =
   | before_first_shift
   | bad_action
   | leave_with_group
+  | recall_with_group
   | second_change(first_line: Size)
   | misfit(career.Misfit)
   | too_close(earlier: Date?, later: Date?)
@@ -29,8 +31,9 @@ pub fn Invalid.message(self) -> Text {
     :against_roster_rules(problem) => return roster.Invalid { line: @line, problem }.message()
     :bad_date => "the date must be a real one, written like 2027-03-03"
     :before_first_shift => "the date is before the first shift"
-    :bad_action => "the change must be join, move or leave"
+    :bad_action => "the change must be join, move, leave or recall"
     :leave_with_group => "a leave can't have a platoon or a kelly group"
+    :recall_with_group => "a recall can't have a platoon or a kelly group"
     :second_change(first_line) => "this member already has a change that day, on line {first_line}"
     :misfit(:already_member) => "this person is already a member on that date"
     :misfit(:not_member) => "this person isn't a member on that date"
@@ -259,8 +262,14 @@ fn Row.action(self, spacing: Spacing) -> Action {
   match as_seen(@change).lower_ascii() {
     "join" => :join(roster.read_pattern(@platoon, @kelly_group, spacing))
     "move" => :move(roster.read_pattern(@platoon, @kelly_group, spacing))
-    "leave" if as_seen(@platoon).is_empty() and as_seen(@kelly_group).is_empty() => :leave
+    "leave" if @has_no_group() => :leave
     "leave" => fail Problem.leave_with_group
+    "recall" if @has_no_group() => :recall
+    "recall" => fail Problem.recall_with_group
     else => fail Problem.bad_action
   }
+}
+
+fn Row.has_no_group(self) -> Bool {
+  as_seen(@platoon).is_empty() and as_seen(@kelly_group).is_empty()
 }

@@ -29,6 +29,11 @@ test "a spreadsheet's export of changes is read as it looks" {
   ]
 }
 
+test "a recall is read as it looks" {
+  expect parse("{header}2027-01-10,Ann Lee, ReCall\u{200b},\u{a0}, \n", new_year, 9)
+    == [Entry { name: "Ann Lee", change: Change { shift: 9, action: :recall, line: 2 } }]
+}
+
 test "the changes need each of their columns once, but no rows" {
   expect parse(header, new_year, 9) == []
   expect refusal("") == "line 1: the header has no date column"
@@ -44,13 +49,16 @@ test "a bad cell is refused with its line" {
     ("2027-03-03, ,leave,,", "the name is blank"),
     ("2027-03-03,-,leave,,", "the name has no letter or digit in it"),
     ("2027-03-03,Bo\u{1b},leave,,", "the name has a control character in it"),
-    ("2027-03-03,Bo,retire,,", "the change must be join, move or leave"),
-    ("2027-03-03,Bo,,A,1", "the change must be join, move or leave"),
+    ("2027-03-03,Bo,retire,,", "the change must be join, move, leave or recall"),
+    ("2027-03-03,Bo,,A,1", "the change must be join, move, leave or recall"),
     ("2027-03-03,Bo,move,,1", "the platoon must be A, B or C"),
     ("2027-03-03,Bo,join,A,", "the kelly group must be from 1 to 7, which is the spacing"),
     ("2027-03-03,Bo,move,A,8", "the kelly group must be from 1 to 7, which is the spacing"),
     ("2027-03-03,Bo,leave,A,", "a leave can't have a platoon or a kelly group"),
     ("2027-03-03,Bo,leave,,1", "a leave can't have a platoon or a kelly group"),
+    ("2027-03-03,Bo,recall,A,", "a recall can't have a platoon or a kelly group"),
+    ("2027-03-03,Bo,recall,,1", "a recall can't have a platoon or a kelly group"),
+    ("2026-12-31,Bo,recall,,", "the date is before the first shift"),
     ("2027-03-03,\"Bo,leave,,", "a quote isn't closed"),
   )
 
@@ -76,7 +84,7 @@ test "a row of changes needs the header's width, and can't be joined to another"
 test "a member has one change on a date, however their name is typed" {
   first = "{header}2027-05-05,Bob Ray,join,B,5\n2027-05-06,Bob Ray,leave,,\n2027-05-05,Al,leave,,\n"
   expect refusal(first) == "accepted"
-  expect refusal("{first}2027-05-05,BOB-RAY,leave,,\n")
+  expect refusal("{first}2027-05-05,BOB-RAY,{each("leave", "recall")},,\n")
     == "line 5: this member already has a change that day, on line 2"
 }
 
@@ -125,6 +133,8 @@ test "a change that doesn't fit its member is refused with its line" {
     ("2027-06-02,Eve,join,C,4", "this person is already a member on that date"),
     ("2027-05-05,Bob Rey,move,B,5", "this person isn't a member on that date"),
     ("2027-05-31,Eve,leave,,", "this person isn't a member on that date"),
+    ("2027-05-28,Eve,recall,,", "this person isn't a member on that date"),
+    ("2027-01-01,Bob Ray,recall,,", "that date isn't one of this member's kelly days"),
     ("2027-05-05,Bob Ray,move,a,2", "this member is already in that platoon and kelly group"),
   )
 

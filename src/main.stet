@@ -39,7 +39,9 @@ fn blame_changes(reason: Str) -> Text { "the changes are at fault: {reason}" }
 fn uneven_message(uneven: Uneven, entries: List<Entry>?, dates: Year) -> Text {
   given = entries else return uneven.message()
   date = dates.date(uneven.shift)
-  if given.any(entry => entry.change.shift == uneven.shift) {
+
+  // A recall leaves every group as it was, so it's never to blame.
+  if given.any(entry => entry.change.shift == uneven.shift and entry.change.action is not :recall) {
     blame_changes("on {date}, {uneven.message()}")
   } else {
     "the roster is uneven on {date}, before any changes: {uneven.message()}"

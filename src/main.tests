@@ -273,3 +273,120 @@ test "a changes file that can't be read exits with 2" with scenarios {
     expect run_kelly("--changes gone.csv") == refusal(2, "\"gone.csv\": no such file or folder")
   })
 }
+
+const two_members = "{header}Ann Lee,A,1\nBob Ray,A,2\n"
+
+// Returns the lines of `after` that aren't anywhere in `before`.
+fn new_lines(before: Str, after: Str) -> Text {
+  known = Set.of(before.lines().map(line => "{line}"))
+  after.lines().filter(line => not known.has(line)).join("\n")
+}
+
+test "a recall alters only that shift, its hours and the member's own page" with scenarios {
+  with_roster(two_members, () => {
+    run = run_changes("2027-01-10,Ann Lee,recall,,\n", "--spacing 3")
+    expect run.exit_code == 0 and run.stderr == ""
+    expect run.stdout.contains("Wed Jan 5\n2027-01-10 recall\n\nBob Ray, platoon A")
+    expect new_lines(run_changes("", "--spacing 3").stdout, run.stdout) == """
+      Ann Lee          1 168 144 |  K 24 24 24 24 24  K 24 24 |  K 24
+      Off on kelly               |  1  1  0  0  1  0  1  1  0 |  1  1
+      Ann Lee 168 144 144 144 144 144 144 144 144 144 144 144 144 144
+      P1      2027-01-01 to 2027-01-27       7    168  Fri Jan 1, Tue Jan 19
+      2027-01-10 recall
+      """
+  })
+}
+
+test "a newcomer's recall may come above their join" with scenarios {
+  with_roster("{header}Ann Lee,A,1\n", () => {
+    calendar = run_changes("2027-01-26,EVE PARK,Recall,,\n2027-01-15,Eve Park,join,B,9\n").stdout
+    expect calendar.contains("""
+      Eve Park         9 96 192 |  -  -  -  -  - 24 24 24 24 | 24
+      Off on kelly              |  0  0  0  0  0  0  0  0  0 |  0
+      """)
+    expect calendar.contains("\nP1      2027-01-01 to 2027-01-27       4     96\n")
+    expect calendar.ends_with("Wed Jan 12\n2027-01-15 join B9\n2027-01-26 recall\n")
+  })
+}
+
+test "a later year shows only its own recalls, in the group of their date" with scenarios {
+  with_roster("{header}Ann Lee,A,1\nCy Dunn,C,2\n", () => {
+    rows = """
+      2028-02-22,Ann Lee,recall,,
+      2027-01-07,Ann Lee,recall,,
+      2028-01-30,Ann Lee,move,A,2
+      2028-02-16,Ann Lee,recall,,
+      """
+    calendar = run_changes(rows, "--spacing 2 --from 2028-01-01").stdout
+    expect calendar.contains(
+      "\nAnn Lee 120 120 144 120  96 120  96 120  96 120  96 120  96 120  96\n"
+    )
+    expect calendar.contains("2028-03-07       6    144  Thu Feb 10, Mon Feb 28, Sun Mar 5\n")
+    expect calendar.contains("""
+      Tue Jan 23
+      2028-01-30 move A2
+      2028-02-16 recall
+      2028-02-22 recall
+
+      Cy Dunn, platoon C, kelly group 2
+      """)
+  })
+}
+
+test "a faulty recall shows no calendar, whatever year is asked for" with scenarios {
+  (rows, message) = each(
+    (
+      "2027-01-10,Ann Lee,recall,,\n2027-01-13,Ann Lee,recall,,\n",
+      "line 3: that date isn't one of this member's kelly days",
+    ),
+    ("2030-01-01,Bob Ray,recall,,\n", "line 2: that date isn't one of this member's kelly days"),
+    (
+      "2027-01-10,Ann Lee,recall,,\n2027-01-13,Bob Ray,recall,,\n2027-01-05,Bob Ray,leave,,\n",
+      "line 3: this person isn't a member on that date",
+    ),
+    (
+      "2027-01-04,Bob Ray,recall,,\n2027-01-10,Ann Lee,recall,A,1\n",
+      "line 3: a recall can't have a platoon or a kelly group",
+    ),
+    (
+      "2027-01-10,Ann Lee,recall,,\n2027-01-13,Bob Ray,recall,,\n2027-01-10,Ann Lee,recall,,\n",
+      "line 4: this member already has a change that day, on line 2",
+    ),
+    (
+      "2027-01-12,Bob Ray,recall,,\n2027-01-11,Bob Ray,move,C,1\n",
+      "line 2: this recall would leave the member under 48 hours off",
+    ),
+  )
+
+  with_roster(two_members, () => {
+    options = "--spacing 3 {each("", "--from 2029-01-01")}"
+    expect run_changes(rows, options) == changes_refusal(message)
+  })
+}
+
+test "a recall never takes a member over the cap" with scenarios {
+  with_roster(three_members, () => {
+    expect run_changes("2027-01-25,Ann Lee,recall,,\n", each("", "--from 2029-01-01"))
+      == changes_refusal(
+        "line 2: this recall would put the member over 204 hours in the work period"
+      )
+
+    calendar = run_changes("2027-01-04,Bob Ray,recall,,\n").stdout
+    expect calendar.contains("\nBob Ray          2 192 192 | 24 24 24 24 24 24 24 24  T | 24  K\n")
+    expect calendar.contains("\n2027-01-04 recall\n2027-01-25 transition day\n")
+  })
+}
+
+test "a recalled member still counts in their group's size" with scenarios {
+  with_roster(seven_members, () => {
+    calendar = run_changes("2027-01-04,Tom Brooks,recall,,\n", "--spacing 2").stdout
+    expect calendar.contains("\nOff on kelly               |  2  0  2  1  2  1  2  1  2 |  1  2\n")
+  })
+}
+
+test "an uneven roster is neither mended by a recall nor blamed on one" with scenarios {
+  with_roster("{header}Ann,A,1\nBo,A,1\n", () => {
+    run = run_changes("2027-01-01,Bo,recall,,\n")
+    expect run.exit_code == 1 and run == run_changes("")
+  })
+}
