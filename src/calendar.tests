@@ -288,14 +288,34 @@ fn refusal_of(department: Department) -> Text? {
   none
 }
 
+// Returns a recall after this day, which is usually on the person's next kelly day.
+fn drawn_recall(department: Department, name: Str, after: Int, edit rng: random.Rng) -> Change {
+  group = department.group_of(name, after)
+  days = List.filled_by(3 * department.spacing, at => after + 1 + at)
+  kelly_day = days.first_where(day => department.group_off(day) == group)
+  chosen = if kelly_day is some(next) and rng.below(6) > 0 {
+    next
+  } else {
+    days[rng.below(days.size)]
+  }
+
+  Change { day: chosen, name, kind: "recall", group: "" }
+}
+
 // Tries changes by a few people, often only days apart, and keeps those that the model accepts. The
-// program has to agree about each. A date's changes are tried together, and land on any lines.
-fn with_drawn_changes(take start: Department, edit rng: random.Rng) -> Department {
+// program has to agree about each. A date's changes are tried together, and land on any lines. A
+// recall is tried along with the changes before it, so that it can mend them or clash with them.
+fn with_drawn_changes(
+  take start: Department,
+  has_recalls: Bool,
+  edit rng: random.Rng,
+) -> Department {
   names: List<Text> = ["member0", "member1", "new0", "new1"]
   var department = start, today = rng.below(2)
   while today < 560 {
     var next = copy department
-    for name in Set.of(List.filled_by(1 + rng.below(3), _ => names[rng.below(names.size)])) {
+    count = rng.below(3) + Int(not has_recalls)
+    for name in Set.of(List.filled_by(count, _ => names[rng.below(names.size)])) {
       current = department.group_of(name, today)
       drawn = department.group_off(rng.below(3 * department.spacing))
       (kind, group) = if current.is_empty() {
@@ -314,6 +334,12 @@ fn with_drawn_changes(take start: Department, edit rng: random.Rng) -> Departmen
       })
     }
 
+    if has_recalls and rng.below(3) > 0 {
+      recall = drawn_recall(next, names[rng.below(names.size)], today, edit rng)
+      today = recall.day
+      next.changes.insert(rng.below(next.changes.size + 1), recall)
+    }
+
     refusal = next.refusal()
     expect refusal_of(next) == refusal
     if refusal is none { department = next }
@@ -323,12 +349,21 @@ fn with_drawn_changes(take start: Department, edit rng: random.Rng) -> Departmen
   department
 }
 
-fn check_against_model(spacing: Spacing, smallest: Int, days_later: Int, seed: Int) {
+fn check_against_model(
+  spacing: Spacing,
+  smallest: Int,
+  days_later: Int,
+  seed: Int,
+  has_recalls: Bool = false,
+) {
   first_shift = day("2027-01-01")
   rows = even_roster(spacing, smallest, [[1], [2], []], seed)
   var rng = random.new(seed)
-  department =
-    with_drawn_changes(Department { first_shift, spacing, roster: rows, changes: [] }, edit rng)
+  department = with_drawn_changes(
+    Department { first_shift, spacing, roster: rows, changes: [] },
+    has_recalls,
+    edit rng,
+  )
 
   var output = List<u8>()
   dates = Year.new(first_shift, department.date(days_later))
@@ -367,4 +402,13 @@ test "with drawn changes, the refusals and the calendar match a slow model's" (
 test "at every spacing, the first year and a later one match the slow model" {
   (spacing, days_later) = (Spacing(each(2..=9)), each(0, 100))
   check_against_model(spacing, 0, days_later, seed: spacing + days_later)
+}
+
+test "with drawn recalls too, the refusals and the calendar match the slow model's" (
+  spacing: Spacing,
+  is_staffed: Bool,
+  days_later: DaysLater,
+  seed: Int,
+) {
+  check_against_model(spacing, Int(is_staffed), days_later, seed, has_recalls: true)
 }

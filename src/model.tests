@@ -4,13 +4,14 @@ import time { Date }
 import ./read_back { Row, letters, short_date }
 
 // A row of the changes. Days count from the first shift, and a group is written like B4, or is
-// empty for someone who isn't a member.
+// empty for a leave or a recall.
 pub data Change { day: Int, name: Text, kind: Text, group: Text }
 
 pub data Department { first_shift: Date, spacing: Int, roster: List<Row>, changes: List<Change> }
 
-// One person's group and mark on every day. The mark is 24, K, T, or empty for a day off.
-data Person { name: Text, groups: List<Text> = [], marks: List<Text> = [] }
+// One person's group and mark on every day. The mark is 24, K, T, or empty for a day off. The
+// overwork is the refusal of their first recall that breaks the 48 hours or the cap.
+data Person { name: Text, groups: List<Text> = [], marks: List<Text> = [], overwork: Text? = none }
 
 // No test has a change or a calendar within a month of this day.
 const horizon = 620
@@ -22,17 +23,34 @@ pub fn Department.date(self, day: Int) -> Date {
 // Returns the group whose kelly day this is.
 pub fn Department.group_off(self, day: Int) -> Text { "{letters[day % 3]}{day / 3 % @spacing + 1}" }
 
+fn Department.blame(self, change: Change, reason: Str) -> Text {
+  "line {2 + (@changes.find(change) else panic("it's one of them"))}: {reason}"
+}
+
 fn Department.person(self, name: Str) -> Person {
   row = @roster.first_where(row => row.name == name)
   var group = row.map(known => "{letters[known.platoon]}{known.group}") else ""
   var person = Person { name }, last_worked = -99, hours = 0
   own = @changes.filter(change => change.name == name)
   for day in 0..horizon {
-    if own.first_where(change => change.day == day) is some(change) { group = change.group }
+    today = own.first_where(change => change.day == day)
+    is_recalled = today is some(made) and made.kind == "recall"
+    if today is some(change) and not is_recalled { group = change.group }
     if day % 27 == 0 { hours = 0 }
 
     hours_off = 24 * (day - last_worked - 1)
-    mark = if not group.starts_with(letters[day % 3]) {
+    if today is some(recall) and is_recalled and person.overwork is none {
+      if hours_off < 48 {
+        person.overwork = @blame(recall, "this recall would leave the member under 48 hours off")
+      } else if hours + 24 > 204 {
+        reason = "this recall would put the member over 204 hours in the work period"
+        person.overwork = @blame(recall, reason)
+      }
+    }
+
+    mark = if is_recalled {
+      "24"
+    } else if not group.starts_with(letters[day % 3]) {
       ""
     } else if group == @group_off(day) {
       "K"
@@ -70,19 +88,34 @@ fn Person.hours(self, period: Int) -> Int {
   24 * @days_marked("24", 27 * period, 27 * period + 27).size
 }
 
-// Says why the changes have to be refused, if each of them fits its member.
+// Says why the changes have to be refused, if each join, move and leave fits its member.
 pub fn Department.refusal(self) -> Text? {
   people = @people()
+  for recall in @changes.filter(change => change.kind == "recall").sorted_by(change => change.day) {
+    group = people.first_where(person => person.name == recall.name)?.groups[recall.day] else ""
+    if group.is_empty() {
+      return @blame(recall, "this person isn't a member on that date")
+    }
+
+    if group != @group_off(recall.day) {
+      return @blame(recall, "that date isn't one of this member's kelly days")
+    }
+  }
+
   for person in people {
     days = person.days_marked("K", 0, horizon)
     for at in 1..days.size {
       if days[at] - days[at - 1] >= 3 * @spacing { continue }
-      own = @changes.filter(change => change.name == person.name and change.day <= days[at])
+      own = @changes.filter(change => {
+        change.name == person.name and change.day <= days[at] and change.kind != "recall"
+      })
+
       cause = own.max_by(change => change.day) else panic("only a change can do that")
-      line = 2 + (@changes.find(cause) else panic("it's one of them"))
       dates = "{@date(days[at - 1])} and {@date(days[at])}"
-      return "line {line}: kelly days on {dates} would be closer than the spacing"
+      return @blame(cause, "kelly days on {dates} would be closer than the spacing")
     }
+
+    if person.overwork is some(reason) { return reason }
   }
 
   for day in 0..horizon {
