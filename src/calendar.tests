@@ -317,7 +317,11 @@ fn with_drawn_changes(
     count = rng.below(3) + Int(not has_recalls)
     for name in Set.of(List.filled_by(count, _ => names[rng.below(names.size)])) {
       current = department.group_of(name, today)
-      drawn = department.group_off(rng.below(3 * department.spacing))
+
+      // A recall can only come too soon after a shift if the new group's kelly day is at once.
+      is_off_tomorrow = has_recalls and rng.below(3) == 0
+      turn = if is_off_tomorrow { today + 1 } else { rng.below(3 * department.spacing) }
+      drawn = department.group_off(turn)
       (kind, group) = if current.is_empty() {
         ("join", drawn)
       } else if drawn == current or rng.below(5) == 0 {
@@ -411,4 +415,9 @@ test "with drawn recalls too, the refusals and the calendar match the slow model
   seed: Int,
 ) {
   check_against_model(spacing, Int(is_staffed), days_later, seed, has_recalls: true)
+}
+
+test "at every spacing, recalls match the slow model" {
+  (spacing, seed) = (Spacing(each(2..=9)), each(0..3))
+  check_against_model(spacing, 0, 0, seed: 10 * spacing + seed, has_recalls: true)
 }
