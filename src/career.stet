@@ -28,8 +28,8 @@ pub type History {
   pub readonly start: Pattern?,
   pub readonly changes: List<Change> = [],
 
-  // Their group after each change, so that finding it needs no search back past their recalls.
-  groups: List<Pattern?> = [],
+  // The joins, moves and leaves alone, so that finding a group needs no search past their recalls.
+  group_changes: List<Change> = [],
 }
   claim every later in 0..@changes.size, earlier in 0..later {
     @changes[earlier].shift <= @changes[later].shift
@@ -56,17 +56,17 @@ pub fn History.add(edit self, change: Change) {
       (change.action is :join(_)) == (before is none) and change.pattern() != before
     }
 
-  group: Pattern? = match (@pattern_on(change.shift), change.action) {
+  match (@pattern_on(change.shift), change.action) {
     (some(_), :join(_)) => fail Misfit.already_member
     (none, :move(_) | :leave | :recall) => fail Misfit.not_member
     (some(current), :move(next)) if next == current => fail Misfit.same_group
-    (some(current), :recall) if current.duty(change.shift) is :kelly_day => current
-    (some(_), :recall) => fail Misfit.not_kelly_day
-    else => change.pattern()
+    (some(current), :recall) => if current.duty(change.shift) is not :kelly_day {
+      fail Misfit.not_kelly_day
+    }
+    else => @group_changes.push(change)
   }
 
   @changes.push(change)
-  @groups.push(group)
 }
 
 // Returns none if they aren't a member on that shift.
@@ -80,8 +80,8 @@ pub fn History.pattern_on(self, shift: Shift) -> Pattern? {
     }
   }
 
-  made = @changes.partition_point(change => change.shift <= shift)
-  if made == 0 { @start } else { @groups[made - 1] }
+  made = @group_changes.partition_point(change => change.shift <= shift)
+  if made == 0 { @start } else { @group_changes[made - 1].pattern() }
 }
 
 spec fn Change.regroups_by(self, shift: Shift) -> Bool {
@@ -129,7 +129,10 @@ pub fn History.first_pattern_on(self, shifts: [Shift]) -> Pattern? {
 // The duty that their group and their recalls give them, before any transition days.
 inline fn History.due_duty(self, shift: Shift) -> Duty {
   duty = @pattern_on(shift)?.duty(shift) else :off
-  if duty is :kelly_day and @is_recalled(shift) { :working } else { duty }
+
+  // Most members have no recalls, and the calendar is measurably faster for asking that first.
+  has_recalls = @changes.size > @group_changes.size
+  if duty is :kelly_day and has_recalls and @is_recalled(shift) { :working } else { duty }
 }
 
 // Returns the shifts in the 27 days from each change, in order. On any other, the member has been

@@ -48,7 +48,7 @@ pub fn Pattern.duty(self, shift: Shift) -> Duty {
   claim (result is :working | :kelly_day) == (shift % 3 == @platoon.first_shift)
   claim result is not :transition_day
 
-  if platoon_on(shift) != @platoon { return :off }
+  if shift % platoon_count != @platoon.first_shift { return :off }
   if group_off(shift, @spacing) == @group { :kelly_day } else { :working }
 }
 
