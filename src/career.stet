@@ -31,17 +31,36 @@ pub type History {
   // The joins, moves and leaves alone, so that finding a group needs no search past their recalls.
   group_changes: List<Change> = [],
 }
-  claim every later in 0..@changes.size, earlier in 0..later {
-    @changes[earlier].shift <= @changes[later].shift
+  claim is_one_a_day(@changes) and is_one_a_day(@group_changes)
+  claim @group_changes == @changes.filter(change => change.action is not :recall)
+  claim every change in @changes {
+    if change.action is :recall {
+      group_on(@start, @group_changes, change.shift) is some(own)
+        and own.duty(change.shift) is :kelly_day
+    }
   }
+
+spec fn is_one_a_day(changes: [Change]) -> Bool {
+  every later in 0..changes.size, earlier in 0..later {
+    changes[earlier].shift < changes[later].shift
+  }
+}
+
+spec fn group_on(start: Pattern?, changes: [Change], shift: Shift) -> Pattern? {
+  if changes.last_where(change => change.shift <= shift) is some(latest) {
+    latest.pattern()
+  } else {
+    start
+  }
+}
 
 pub type Misfit = already_member | not_member | same_group | not_kelly_day
 
 pub fn History.new(name: Str, start: Pattern?) -> History { History { name, start } }
 
-// Changes have to be added in date order.
+// Changes have to be added in date order, and no two on one date.
 pub fn History.add(edit self, change: Change) {
-  proved require every earlier in @changes { earlier.shift <= change.shift }
+  proved require every earlier in @changes { earlier.shift < change.shift }
 
   claim @name == old @name and @start == old @start
   claim @changes == if succeeds { old @changes + [change] } else { old @changes }
@@ -79,6 +98,8 @@ pub fn History.pattern_on(self, shift: Shift) -> Pattern? {
       result == change.pattern()
     }
   }
+
+  claim result == group_on(@start, @group_changes, shift)
 
   made = @group_changes.partition_point(change => change.shift <= shift)
   if made == 0 { @start } else { @group_changes[made - 1].pattern() }
@@ -362,6 +383,14 @@ spec fn Career.shifts_worked(self, from: Int, to: Int) -> Int {
   range_list(from, to).count(shift => @has(:working, shift))
 }
 
+pub proof fn every_recall_is_a_kelly_day_worked(career: Career, recall: Change) {
+  require career.history.changes.has(recall) and recall.action is :recall
+
+  claim career.duty(recall.shift) is :working
+  claim career.history.pattern_on(recall.shift) is some(own)
+    and own.duty(recall.shift) is :kelly_day
+}
+
 pub proof fn everyone_gets_48_hours_off(career: Career, shift: Shift, later: Shift) {
   require career.duty(shift) is :working
 
@@ -401,6 +430,12 @@ pub proof fn later_changes_leave_the_past(one: Career, other: Career, shift: Shi
     if day <= shift { one.history.pattern_on(day) == other.history.pattern_on(day) }
   } by {
     same_changes_same_group(one.history, other.history, shift, day)
+  }
+
+  prove every day: Shift {
+    if day <= shift {
+      one.history.is_recalled(day) == other.history.is_recalled(day)
+    }
   }
 
   same_groups_same_days(one, other, shift + 1)

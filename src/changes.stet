@@ -53,7 +53,7 @@ fn date_text(date: Date?) -> Text { date.map(known => "{known}") else "a day in 
 
 // Returns the roster's members in its order, and then newcomers in the order that they first join.
 pub fn apply(members: [Member], entries: [Entry], first_shift: Date) -> List<Career> {
-  proved require roster.has_no_repeats(members)
+  proved require roster.has_no_repeats(members) and has_no_second_change(entries)
 
   claim if succeeds {
     are_histories_of(result.map(career => career.history), members, by_date(entries))
@@ -91,6 +91,7 @@ pub fn apply(members: [Member], entries: [Entry], first_shift: Date) -> List<Car
 // A date's changes stay in the file's order.
 fn by_date(entries: [Entry]) -> List<Entry> {
   claim is_permutation(result, entries) and is_by_date(result)
+  claim if has_no_second_change(entries) { has_no_second_change(result) }
 
   entries.sorted_by(entry => entry.change.shift)
 }
@@ -98,6 +99,14 @@ fn by_date(entries: [Entry]) -> List<Entry> {
 spec fn is_by_date(entries: [Entry]) -> Bool {
   every later in 0..entries.size, earlier in 0..later {
     entries[earlier].change.shift <= entries[later].change.shift
+  }
+}
+
+// Nobody has two changes on one date.
+pub spec fn has_no_second_change(entries: [Entry]) -> Bool {
+  every later in 0..entries.size, earlier in 0..later {
+    entries[earlier].change.shift != entries[later].change.shift
+      or name_key(entries[earlier].name) != name_key(entries[later].name)
   }
 }
 
@@ -153,6 +162,7 @@ spec fn changes_of(key: Str, entries: [Entry]) -> List<Change> {
 
 fn histories_of(members: [Member], entries: [Entry]) -> List<History> {
   proved require roster.has_no_repeats(members) and is_by_date(entries)
+  proved require has_no_second_change(entries)
 
   claim if succeeds { are_histories_of(result, members, entries) }
 
@@ -188,7 +198,9 @@ pub fn parse(text: Str, first_shift: Date, spacing: Spacing) -> List<Entry> {
     1 + result.size == roster.filled_rows(csv.without_bom(text, true)).size
   }
 
-  claim if succeeds { have_spacing(result, spacing) }
+  claim if succeeds {
+    have_spacing(result, spacing) and has_no_second_change(result)
+  }
 
   read_entries(text, first_shift, spacing) catch e {
     fail match e {
@@ -205,7 +217,9 @@ pub fn parse(text: Str, first_shift: Date, spacing: Spacing) -> List<Entry> {
 fn read_entries(text: Str, first_shift: Date, spacing: Spacing) -> List<Entry> {
   spec file_rows = roster.filled_rows(csv.without_bom(text, true))
   claim if succeeds { 1 + result.size == file_rows.size }
-  claim if succeeds { have_spacing(result, spacing) }
+  claim if succeeds {
+    have_spacing(result, spacing) and has_no_second_change(result)
+  }
 
   var rows = csv.reader(text, ',')
   header = roster.read_header(edit rows)
@@ -219,6 +233,10 @@ fn read_entries(text: Str, first_shift: Date, spacing: Spacing) -> List<Entry> {
   while roster.next_filled_row(edit rows) {
     invariant roster.is_plain_csv(rows)
     invariant 1 + entries.size + roster.filled_rows(rows.remaining()).size == file_rows.size
+    invariant has_no_second_change(entries)
+    invariant every seen in entries {
+      line_of_change.has((name_key(seen.name), Int(seen.change.shift)))
+    }
 
     line = rows.line
     cells = rows.row

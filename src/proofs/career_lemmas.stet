@@ -72,18 +72,33 @@ proof fn same_changes_same_group(one: History, other: History, last: Shift, shif
 
   claim if shift <= last { one.pattern_on(shift) == other.pattern_on(shift) }
 
-  made = one.changes.partition_point(change => change.shift <= last)
-  other_made = other.changes.partition_point(change => change.shift <= last)
-  prove one.changes.filter(change => change.shift <= last) == one.changes[..made]
-  prove other.changes.filter(change => change.shift <= last) == other.changes[..other_made]
-  prove made == other_made
-  prove every at in 0..made { one.changes[at] == other.changes[at] }
+  later_changes_leave_the_group(one.start, one.changes, last, shift)
+  later_changes_leave_the_group(other.start, other.changes, last, shift)
+}
+
+proof fn later_changes_leave_the_group(
+  start: Pattern?,
+  changes: [Change],
+  last: Shift,
+  shift: Shift,
+) {
+  decreases changes.size
+
+  spec made = changes.filter(change => change.shift <= last)
+  claim if shift <= last {
+    group_on(start, changes.filter(change => change.action is not :recall), shift)
+      == group_on(start, made.filter(change => change.action is not :recall), shift)
+  }
+
+  if changes.size > 0 {
+    later_changes_leave_the_group(start, changes[..changes.size - 1], last, shift)
+  }
 }
 
 proof fn same_groups_same_days(one: Career, other: Career, until: Int) {
   require 0 <= until <= 27_000_000
   require every day: Shift {
-    if day < until { one.history.pattern_on(day) == other.history.pattern_on(day) }
+    if day < until { one.history.due_duty(day) == other.history.due_duty(day) }
   }
 
   decreases until
