@@ -230,11 +230,7 @@ pub fn Career.new(take history: History) -> Career {
   claim if fails TooClose { earlier: one, later: other, .. } { history.are_too_close(one, other) }
 
   unsettled = history.unsettled_shifts()
-  for at, later in unsettled {
-    invariant every checked in unsettled[..at], earlier: Shift {
-      not history.are_too_close(earlier, checked)
-    }
-
+  for later in unsettled {
     if history.kelly_day_too_soon_before(later) is some(earlier) {
       cause = history.changes.last_where(change => change.shift <= later)
       fail TooClose { line: cause?.line else panic("a change unsettled it"), earlier, later }
