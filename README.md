@@ -17,7 +17,7 @@ The roster is a CSV file in UTF-8, with a row for each member. Other columns are
 - `--first-shift DATE` is platoon A's first shift, and begins the first work period. B works the next day, and C the day after.
 - `--spacing N` gives each member a kelly day every N of their platoon's shifts. It's 9 by default, and can be 2 to 9, since anything wider would break the cap. Kelly groups run from 1 to N. Group 1 is off on its platoon's first shift, group 2 on its second, and so on.
 - `--from DATE` shows a later year of the same rotation. Use it for next year, and keep `--first-shift` and `--spacing` as they were. Changing those, or editing the roster, starts a new pattern, and the rules aren't checked across the edit.
-- `--changes FILE` gives the hires, transfers and retirements since the first shift, as described below.
+- `--changes FILE` gives the hires, transfers, retirements and recalls since the first shift, as described below.
 
 A roster is refused if any two kelly groups, in any platoons, differ in size by more than one member. An empty group counts.
 
@@ -61,6 +61,22 @@ The changes are refused, with the line, for:
 
 They're also refused, with the date, if two groups differ by more than one member after all of that date's changes.
 
+## Recalls
+To call someone in on their kelly day, add a `recall` to the changes, with the platoon and kelly group left blank. It's read like any other change, and is that member's one change on its date.
+
+    date,name,change,platoon,kelly_group
+    2027-01-10,Ann Lee,recall,,
+
+They work that shift, and it stops being a kelly day. They stay in their platoon and group, and their other kelly days stay where they were. The month's table shows 24 in place of K, "Off on kelly" doesn't count them that day, and the shift is in their shifts and hours. The recall is listed below their own table. The month's grid still names their group, and they still count in its size.
+
+A recall is refused, with the line, if:
+- it has a platoon or a kelly group
+- the person isn't a member on that date
+- the date isn't a kelly day of the group that they're in on that date
+- working that shift would leave them under 48 hours off since their last, or take them over 204 hours in the period
+
+**A recall never adds overtime.** If it's accepted, but would make a later shift their ninth in the period, that later shift becomes a transition day. At a spacing of 9, that's so for anyone who works the whole period in groups 1 to 8. Group 9's kelly day is its last shift of the period, so there the recall is refused.
+
 ## What the program can't see
 - **One person under two different names.** Members are known by name, so someone who's listed or joins as both Ann Lee and "Lee, Ann", or as both José and Jose, can be on two platoons and work 384 hours in a period.
 - **An edit of the roster, or a new first shift.** With a first shift of 2027-01-01, someone whose row is edited from A9 to A1 on 2028-01-01 works 216 hours in P14, while both years' calendars say 192. Put the move in the changes instead. For a new first shift or spacing, check that work period by hand.
@@ -70,8 +86,9 @@ These hold for every member, across any changes that are accepted, with shifts c
 - Nobody works more than 204 hours in a work period.
 - Every shift worked is followed by at least 48 hours off.
 - A member's hours in a period are 24 times the shifts that they work. The shifts and kelly days that are found for their own page are exactly theirs in that period.
-- A member is in the group that their latest change gave them, or else the roster's. Their kelly days are exactly those of that day's group. Each of that platoon's other shifts is worked or is a transition day, and they have no duty on any other.
+- A member is in the group that their latest join, move or leave gave them, or else the roster's. Their kelly days are exactly those of that day's group that they aren't recalled on. Each of that platoon's other shifts is worked or is a transition day, and they have no duty on any other.
 - A shift is a transition day if, and only if, it's due to be worked and working it would break the cap or the 48 hours.
+- Every recall is a shift worked, on a kelly day of the group that the member is in that day.
 - No two of a member's kelly days are closer than the spacing. A refusal for that has two kelly days that really would be. Its line, and turning those days into dates, are only tested.
 - A change never alters a member's duty on an earlier date. Each member is given all of their own changes and nobody else's, and their duty depends on nothing but those and their row of the roster.
 
@@ -84,9 +101,11 @@ These hold for every roster and file of changes:
 - A roster that's accepted has at least one member, and all of its members have the stated spacing.
 - Every row below its header becomes one member, in order, with that row's name, platoon and kelly group. A row is skipped only if all of its cells are blank. This is about rows as CSV defines them, so catching those that ditto marks have joined is only tested. So is reading a single heading or cell as it looks, which decides what's blank.
 - It has no name twice. Telling which spellings are the same name is only tested, and one person under two different names isn't noticed.
-- An accepted file of changes gives as many changes as it has rows below its header that aren't blank. What's read from each row is only tested.
+- An accepted file of changes gives as many changes as it has rows below its header that aren't blank. It gives nobody two on one date. What's read from each row is only tested.
 - A join is accepted only for someone who isn't a member, a move or a leave only for someone who is, and a move only to another group.
-- Members and their changes become a schedule if, and only if, on every date the groups as they then stand would put the same number off on every shift, give or take one. A refusal gives the true sizes, on its date, of two groups that differ by more.
+- A recall fits a member if, and only if, it's on a kelly day of their group. Changes that fit are refused for that member if, and only if, two kelly days are too close or a recalled shift would break the cap or the 48 hours. Which recall and which limit the message names is only tested.
+- Members and their changes become a schedule if, and only if, on every date the groups as they then stand would put the same number off on every shift, give or take one, leaving recalls aside. A refusal gives the true sizes, on its date, of two groups that differ by more.
+- The number that's worked out for "Off on kelly" is the size of that day's group, less those who are recalled.
 - The list for a platoon's table has each member once for each of its groups that they're in on the table's shifts, and nobody else. The list for "Member by member" has once everyone who's a member on any of its dates, under their first group. The order of both is only tested.
 
 These hold for every first shift and start date:
@@ -98,5 +117,5 @@ These hold for every first shift and start date:
 The proofs stop before any text is written, and don't say which files are refused as they're read. So these are only tested:
 - **The pages.** The tests read the whole printed calendar back, and hold it to the rules above: every month's grid and tables, the summary and every member's own page. They use generated rosters, spacings and dates. Written-out cases add a later year at every spacing, empty groups, empty platoons, groups of ten or eleven, and the years 0 and 9999.
 - **Reading the roster,** including that a good one is accepted, the rule about joined rows, and the messages for a bad one. Stray quotes are tried in every pair of cells of small rosters, and ditto marks in generated ones.
-- **The pages and refusals with changes.** Drawn joins, moves and leaves are put through a slow model that goes a day at a time. The program has to refuse the same ones for close kelly days or uneven groups, and print the same platoon tables and members' pages. Bad cells, second changes on one date and the other messages have written-out cases.
-- **The command line,** the exit codes and the pager. One script runs a pager on a real terminal, another runs a roster of 20,000, and a third runs 100,000 changes that reach the year 9999.
+- **The pages and refusals with changes.** Drawn joins, moves, leaves and recalls are put through a slow model that goes a day at a time. The program has to refuse the same ones for close kelly days, faulty recalls or uneven groups, and print the same platoon tables and members' pages. Bad cells, second changes on one date and the other messages have written-out cases.
+- **The command line,** the exit codes and the pager. One script runs a pager on a real terminal, another runs a roster of 20,000, a third runs 100,000 changes that reach the year 9999, and a fourth runs 200,000 recalls.
