@@ -82,39 +82,51 @@ A recall is refused, with the line, if:
 - **An edit of the roster, or a new first shift.** With a first shift of 2027-01-01, someone whose row is edited from A9 to A1 on 2028-01-01 works 216 hours in P14, while both years' calendars say 192. Put the move in the changes instead. For a new first shift or spacing, check that work period by hand.
 
 ## What's proved
-These hold for every member, across any changes that are accepted, with shifts counted by number from the first:
+The proofs are about the schedule that's worked out, and not the text that's printed from it. They share three gaps, which are only tested:
+- **Which spellings are the same name.** That decides whose change is whose, and whether someone is listed twice.
+- **What each row of the changes says:** its date, name, kind, platoon and group. The rules below hold for the changes as they were read.
+- **That good files are accepted,** and that a refusal's message gives the right line, date and reason.
+
+For every member, across any changes that are accepted:
 - Nobody works more than 204 hours in a work period.
 - Every shift worked is followed by at least 48 hours off.
 - A member's hours in a period are 24 times the shifts that they work. The shifts and kelly days that are found for their own page are exactly theirs in that period.
-- A member is in the group that their latest join, move or leave gave them, or else the roster's. Their kelly days are exactly those of that day's group that they aren't recalled on. Each of that platoon's other shifts is worked or is a transition day, and they have no duty on any other.
-- A shift is a transition day if, and only if, it's due to be worked and working it would break the cap or the 48 hours.
+- A member is in the group that their latest join, move or leave gave them, or else the roster's.
+- Their kelly days are exactly their group's, apart from those that they're recalled on. Their platoon's other shifts are worked or are transition days. They have no duty on another platoon's shifts.
+- A shift that they're due to work is a transition day if, and only if, working it would break the cap or the 48 hours. No other day is one.
 - Every recall is a shift worked, on a kelly day of the group that the member is in that day.
-- No two of a member's kelly days are closer than the spacing. A refusal for that has two kelly days that really would be. Its line, and turning those days into dates, are only tested.
-- A change never alters a member's duty on an earlier date. Each member is given all of their own changes and nobody else's, and their duty depends on nothing but those and their row of the roster.
+- No two of a member's kelly days are closer than the spacing.
+- A member's duty depends only on their own row of the roster and their own changes, none of which is left out. A change never alters their duty on an earlier date.
 
-These hold for every platoon, group and spacing, for a member who has no changes:
+For a member who has no changes, in any platoon and group, at any spacing:
 - They have no transition days, and work no more than 204 hours in any 27 shift days in a row.
 - Group N's first kelly day is its platoon's Nth shift. Each kelly day is followed by the next at exactly the stated spacing.
 - The group that's worked out for a day in the month's grid is the only one in that platoon that doesn't work it.
 
-These hold for every roster and file of changes:
-- A roster that's accepted has at least one member, and all of its members have the stated spacing.
-- Every row below its header becomes one member, in order, with that row's name, platoon and kelly group. A row is skipped only if all of its cells are blank. This is about rows as CSV defines them, so catching those that ditto marks have joined is only tested. So is reading a single heading or cell as it looks, which decides what's blank.
-- It has no name twice. Telling which spellings are the same name is only tested, and one person under two different names isn't noticed.
-- An accepted file of changes gives as many changes as it has rows below its header that aren't blank. It gives nobody two on one date. What's read from each row is only tested.
-- A join is accepted only for someone who isn't a member, a move or a leave only for someone who is, and a move only to another group.
-- A recall fits a member if, and only if, it's on a kelly day of their group. Changes that fit are refused for that member if, and only if, two kelly days are too close or a recalled shift would break the cap or the 48 hours. Which recall and which limit the message names is only tested.
-- Members and their changes become a schedule if, and only if, on every date the groups as they then stand would put the same number off on every shift, give or take one, leaving recalls aside. A refusal gives the true sizes, on its date, of two groups that differ by more.
+For the department:
+- On every date, the kelly groups are the same size, give or take one. That doesn't make every shift equally staffed, since recalls and transition days aren't counted.
 - The number that's worked out for "Off on kelly" is the size of that day's group, less those who are recalled.
-- The list for a platoon's table has each member once for each of its groups that they're in on the table's shifts, and nobody else. The list for "Member by member" has once everyone who's a member on any of its dates, under their first group. The order of both is only tested.
+- A platoon's table has a row for each member and each of its groups that they're in on the table's shifts, and no others. "Member by member" has everyone who's a member on any of the calendar's dates, once, under their first group. The order of both is only tested.
 
-These hold for every first shift and start date:
+For a roster that's accepted:
+- It has at least one member, and no name twice. All of its members have the stated spacing.
+- Every row below the header that isn't blank becomes one member, in order, with that row's name, platoon and kelly group. Catching rows that ditto marks have joined is only tested. So is ignoring stray spaces and invisible characters, which decides what's blank.
+
+For changes that are accepted:
+- There are as many changes as there are rows below the header that aren't blank, and nobody has two on one date.
+- Only someone who isn't a member can join. Only a member can move or leave, and a move is always to another group.
+
+The checks on a member's changes, and on the groups' sizes, raise no false alarms:
+- A recall is said to be on the wrong day only if that isn't a kelly day of the member's group.
+- If each of a member's changes is allowed by itself, they're refused together only for two kelly days that really would be too close, or for a recalled shift that would break the cap or the 48 hours.
+- Groups are called uneven only if two of them differ by more than one member on some date, and the sizes that are found are the true ones.
+
+For every first shift and start date:
 - A year has exactly the work periods that the 366 days from its start touch, and all of their shifts. It's refused only if it would begin before the first shift or run past the year 9999.
-- Shift number N falls N days after the first shift.
+- There's one shift a day, from the first shift's date on.
 - Each of the year's shifts is in exactly one month, the one that its date is in, and that month lists its work period.
 
 ## What's only tested
-The proofs stop before any text is written, and don't say which files are refused as they're read. So these are only tested:
 - **The pages.** The tests read the whole printed calendar back, and hold it to the rules above: every month's grid and tables, the summary and every member's own page. They use generated rosters, spacings and dates. Written-out cases add a later year at every spacing, empty groups, empty platoons, groups of ten or eleven, and the years 0 and 9999.
 - **Reading the roster,** including that a good one is accepted, the rule about joined rows, and the messages for a bad one. Stray quotes are tried in every pair of cells of small rosters, and ditto marks in generated ones.
 - **The pages and refusals with changes.** Drawn joins, moves, leaves and recalls are put through a slow model that goes a day at a time. The program has to refuse the same ones for close kelly days, faulty recalls or uneven groups, and print the same platoon tables and members' pages. Bad cells, second changes on one date and the other messages have written-out cases.
