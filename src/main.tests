@@ -390,3 +390,49 @@ test "an uneven roster is neither mended by a recall nor blamed on one" with sce
     expect run.exit_code == 1 and run == run_changes("")
   })
 }
+
+const example_roster: Str = embed "../examples/roster.csv"
+
+fn too_few_off(date: Str, off: Int, largest: Str) -> CommandResult {
+  changes_refusal(
+    "on {date}, the number off on kelly may be one below the largest group at most: "
+      + "recalls leave {off} off, but {largest}"
+  )
+}
+
+test "a recall can't leave a shift with two fewer off than the largest group" with scenarios {
+  with_roster(example_roster, () => {
+    expect run_changes("2027-01-04,Tom Brooks,recall,,\n", each("", "--from 2029-01-01"))
+      == too_few_off("2027-01-04", 0, "platoon A's group 1 has 2")
+  })
+}
+
+test "the earliest shift with two recalls is the one that's refused" with scenarios {
+  more = "Wei Chen,A,2\nJack Moore,B,1\nRaj Patel,B,2\nMei Xu,C,1\nBen Cole,C,2\n"
+  with_roster("{seven_members}{more}", () => {
+    rows = """
+      2028-07-06,Ann Lee,recall,,
+      2028-07-06,Dana Jones,recall,,
+      2028-03-09,Omar Khan,recall,,
+      2027-01-04,Tom Brooks,recall,,
+      2028-03-09,Jack Moore,recall,,
+      """
+    expect run_changes(rows, "--spacing 2")
+      == too_few_off("2028-03-09", 0, "platoon A's group 1 has 2")
+  })
+}
+
+test "a recall is judged after all of its date's changes" with scenarios {
+  with_roster(seven_members, () => {
+    rows = """
+      2027-01-07,Ann Lee,recall,,
+      2027-02-09,Tom Brooks,recall,,
+      2027-02-09,Dana Jones,leave,,
+      """
+    calendar = run_changes(rows, "--spacing 2").stdout
+    expect calendar.contains("\nOff on kelly               |  2  1  1  1  2  1  2  1  2 |  1  2\n")
+    expect calendar.contains("\nOff on kelly               |  1  2  0  1  1  1  1 |  1  1\n")
+    expect run_changes(rows.replace("02-09,Dana", "02-10,Dana"), "--spacing 2")
+      == too_few_off("2027-02-09", 0, "platoon A's group 1 has 2")
+  })
+}
