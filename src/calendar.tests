@@ -421,3 +421,52 @@ test "at every spacing, recalls match the slow model" {
   (spacing, seed) = (Spacing(each(2..=9)), each(0..3))
   check_against_model(spacing, 0, 0, seed: 10 * spacing + seed, has_recalls: true)
 }
+
+// Crowds recalls, leaves and joins onto three dates, and checks them only once they're all in. So a
+// shift can have several recalls, the groups can change under them, and several dates can be bad.
+fn with_crowded_dates(spacing: Spacing, seed: Int) -> Department {
+  var rng = random.new(seed)
+  larger = List.filled_by(3, _ => [Group(1), 2].filter(_ => rng.below(2) == 0))
+  rows = even_roster(spacing, 1 + rng.below(2), larger, seed)
+  var department = Department { first_shift: day("2027-01-01"), spacing, roster: rows, changes: [] }
+  var staying = copy rows, today = rng.below(2)
+  for _ in 0..3 {
+    var made = List<Change>()
+    if rng.below(3) == 0 {
+      name = staying.remove(rng.below(staying.size)).name
+      made.push(Change { day: today, name, kind: "leave", group: "" })
+    }
+
+    if rng.below(3) == 0 {
+      group = department.group_off(today + rng.below(2))
+      made.push(Change { day: today, name: "new{today}", kind: "join", group })
+    }
+
+    for Row { name, platoon, group } in staying {
+      if "{letters[platoon]}{group}" == department.group_off(today) and rng.below(3) == 0 {
+        made.push(Change { day: today, name, kind: "recall", group: "" })
+      }
+    }
+
+    for change in made {
+      department.changes.insert(rng.below(department.changes.size + 1), change)
+    }
+
+    today += 1 + rng.below(150)
+  }
+
+  department
+}
+
+test "with many changes on one date, the refusals match the slow model's" (
+  spacing: Spacing,
+  seed: Int,
+) {
+  department = with_crowded_dates(spacing, seed)
+  expect refusal_of(department) == department.refusal()
+}
+
+test "at narrow spacings, crowded dates are refused as the slow model refuses them" {
+  department = with_crowded_dates(Spacing(each(2, 3)), each(0..60))
+  expect refusal_of(department) == department.refusal()
+}

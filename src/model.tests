@@ -118,18 +118,23 @@ pub fn Department.refusal(self) -> Text? {
     if person.overwork is some(reason) { return reason }
   }
 
+  var too_few_off: Text? = none
   for day in 0..horizon {
     var sizes = Map.of_pairs(List.filled_by(3 * @spacing, turn => (@group_off(turn), 0)))
     for person in people {
       if not person.groups[day].is_empty() { sizes.increment(person.groups[day]) }
     }
 
-    if (sizes.values().max() else 0) > (sizes.values().min() else 0) + 1 {
-      return "uneven on {day}"
+    largest = sizes.values().max() else 0
+    if largest > (sizes.values().min() else 0) + 1 { return "uneven on {day}" }
+
+    off = people.count(person => person.marks[day] == "K")
+    if too_few_off is none and sizes.any((_, size) => (size - off).abs() > 1) {
+      too_few_off = "{off} off on {day}, against {largest}"
     }
   }
 
-  none
+  too_few_off
 }
 
 // Returns each platoon table's rows of members and its numbers off, without the bars.

@@ -10,11 +10,23 @@ pub data Member { name: Text, pattern: Pattern }
 pub type Schedule { pub readonly careers: List<Career>, pub readonly spacing: Spacing }
   claim every career in @careers { career.history.has_spacing(@spacing) }
   claim is_always_even(@careers)
+  claim every date: Shift { has_even_number_off(@careers, date) }
 
 // With the groups as they stand on any date, every shift has the same number of members off on
 // kelly days, give or take one.
 spec fn is_always_even(careers: [Career]) -> Bool {
   every date: Shift { headcount.is_even(standing(careers, date)) }
+}
+
+// The number who really have a kelly day on this date is within one of every group's size.
+spec fn has_even_number_off(careers: [Career], date: Shift) -> Bool {
+  every turn: Shift {
+    -1 <= headcount.count_off(standing(careers, date), turn) - number_off(careers, date) <= 1
+  }
+}
+
+spec fn number_off(careers: [Career], date: Shift) -> Int {
+  careers.count(career => career.duty(date) is :kelly_day)
 }
 
 spec fn standing(careers: [Career], date: Shift) -> List<Pattern?> {
