@@ -15,6 +15,7 @@ These hold across any changes.
 8. A change never alters anyone's duty on an earlier date, or anyone else's at all.
 9. A run without `--changes` has no transition days, and its calendar and refusals say nothing of changes.
 10. An accepted recall is always a shift worked, on what would have been my own kelly day.
+11. On every date, the number off on kelly is within one of every group's size on that date, recalls included.
 
 ## Other rules
 - "Give or take one" is strict: the largest kelly group has at most one more member than the smallest, across all three platoons.
@@ -42,11 +43,11 @@ These hold across any changes.
 - Someone who leaves and rejoins is one member, under their earliest spelling. Their hours, rest and kelly days from before they left still count.
 - A shift that isn't a kelly day is a transition day if working it would leave under 48 hours off since the last shift worked, or exceed its period's cap. It has no hours, and isn't a kelly day.
 - A recall is refused, with its line, if working that shift would leave under 48 hours off since the last shift worked, or exceed its period's cap. If both, the message gives the 48 hours. A recall that's accepted counts like any shift worked, so it can make a later shift a transition day.
-- A recalled member still counts in their group's size. So "Off on kelly" can differ by more than one between shifts, and no recall is refused for that.
+- A recalled member still counts in their group's size. A refusal for too few off gives the date, the number off and the first of the largest groups to have a kelly day in the rotation. It has no line, since several changes can share the blame.
 - Only kelly days that a member really has can be too close, so a later change can mend an earlier one, and so can a recall on either day. The refusal names the change that put them in the group of the later day, even if that day is past the year 9999.
 - Changes on the first shift's date count before the groups are compared, so they can mend an uneven roster. If that date has none, or only recalls, an uneven roster isn't blamed on the changes.
 - Everyone may leave. The calendar then has its grids, and no members.
-- Only one problem with the changes is reported. A bad row or a second change on one date comes first, by line. Then come a join, move, leave or recall that doesn't fit, by date; kelly days that are too close, or else a recall that breaks the 48 hours or the cap, by member; and the first date with uneven groups.
+- Only one problem with the changes is reported. A bad row or a second change on one date comes first, by line. Then come a join, move, leave or recall that doesn't fit, by date; kelly days that are too close, or else a recall that breaks the 48 hours or the cap, by member; the first date with uneven groups; and the first date whose recalls leave too few off.
 - A month's platoon table has a row for each member and group that they're in on any of that platoon's shifts in the month. Its hours are the member's total for the period, on all platoons.
 - "Member by member" lists once everyone who's a member on any of the calendar's dates, under their platoon and group on the first such date.
 - No line of the calendar ends in a space.

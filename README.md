@@ -75,6 +75,8 @@ A recall is refused, with the line, if:
 - the date isn't a kelly day of the group that they're in on that date
 - working that shift would leave them under 48 hours off since their last, or take them over 204 hours in the period
 
+**A shift can have only one recall, and only if no group is larger than that day's.** That's the cost of having the same number off on every shift, give or take one. After all of a date's changes, the number off on kelly is that day's group, less everyone who's recalled. If that's more than one below the size of that date's largest group, in any platoon, the changes are refused, with the earliest such date and both numbers. In the example roster, A1 and B5 have two members and the other groups have one, so only those four members can be recalled.
+
 **A recall never adds overtime.** If it's accepted, but would make a later shift their ninth in the period, that later shift becomes a transition day. At a spacing of 9, that's so for anyone who works the whole period in groups 1 to 8. Group 9's kelly day is its last shift of the period, so there the recall is refused.
 
 ## What the program can't see
@@ -104,7 +106,9 @@ For a member who has no changes, in any platoon and group, at any spacing:
 - The group that's worked out for a day in the month's grid is the only one in that platoon that doesn't work it.
 
 For the department:
-- On every date, the kelly groups are the same size, give or take one. That doesn't make every shift equally staffed, since recalls and transition days aren't counted.
+- On every date, the kelly groups are the same size, give or take one.
+- On every date, the number off on kelly is within one of every group's size on that date, recalls included. So any two shifts on which the groups are the same have the same number off, give or take one. That doesn't make every shift equally staffed, since transition days aren't counted.
+- A shift has one recall at most, and none if any group is larger than that day's.
 - The number that's worked out for "Off on kelly" is the size of that day's group, less those who are recalled.
 - A platoon's table has a row for each member and each of its groups that they're in on the table's shifts, and no others. "Member by member" has everyone who's a member on any of the calendar's dates, once, under their first group. The order of both is only tested.
 
@@ -120,6 +124,7 @@ The checks on a member's changes, and on the groups' sizes, raise no false alarm
 - A recall is said to be on the wrong day only if that isn't a kelly day of the member's group.
 - If each of a member's changes is allowed by itself, they're refused together only for two kelly days that really would be too close, or for a recalled shift that would break the cap or the 48 hours.
 - Groups are called uneven only if two of them differ by more than one member on some date, and the sizes that are found are the true ones.
+- If the groups are even on every date, the only other refusal is for a date that really has too few off. The date that's found is the earliest, and the number off and the largest group's size are the true ones.
 
 For every first shift and start date:
 - A year has exactly the work periods that the 366 days from its start touch, and all of their shifts. It's refused only if it would begin before the first shift or run past the year 9999.
@@ -129,5 +134,5 @@ For every first shift and start date:
 ## What's only tested
 - **The pages.** The tests read the whole printed calendar back, and hold it to the rules above: every month's grid and tables, the summary and every member's own page. They use generated rosters, spacings and dates. Written-out cases add a later year at every spacing, empty groups, empty platoons, groups of ten or eleven, and the years 0 and 9999.
 - **Reading the roster,** including that a good one is accepted, the rule about joined rows, and the messages for a bad one. Stray quotes are tried in every pair of cells of small rosters, and ditto marks in generated ones.
-- **The pages and refusals with changes.** Drawn joins, moves, leaves and recalls are put through a slow model that goes a day at a time. The program has to refuse the same ones for close kelly days, faulty recalls or uneven groups, and print the same platoon tables and members' pages. Bad cells, second changes on one date and the other messages have written-out cases.
+- **The pages and refusals with changes.** Drawn joins, moves, leaves and recalls are put through a slow model that goes a day at a time. The program has to refuse the same ones for close kelly days, faulty recalls, uneven groups or too few off, and print the same platoon tables and members' pages. Other draws crowd several changes onto one date, and compare only the refusals. Bad cells, second changes on one date and the other messages have written-out cases.
 - **The command line,** the exit codes and the pager. One script runs a pager on a real terminal, another runs a roster of 20,000, a third runs 100,000 changes that reach the year 9999, and a fourth runs 200,000 recalls.

@@ -3,7 +3,7 @@
 import random
 import time { Date }
 import ./changes
-import ./headcount { Uneven }
+import ./headcount { TooFewOff, Uneven }
 import ./model { Change, Department }
 import ./read_back {
   MonthPage, Printed, Row, Table, day, letters, number, short_date, weekday_name,
@@ -281,6 +281,7 @@ fn refusal_of(department: Department) -> Text? {
     return match e {
       changes.Invalid(invalid) => invalid.message()
       Uneven(uneven) => "uneven on {uneven.shift}"
+      TooFewOff { shift, off, largest } => "{off} off on {shift}, against {largest.size}"
       else => panic("the roster is good")
     }
   }

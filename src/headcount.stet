@@ -11,6 +11,14 @@ pub fn Uneven.message(self) -> Text {
   "kelly groups may differ in size by one at most: {sizes}"
 }
 
+// A shift whose recalls leave the number off on kelly more than one below the largest group's size.
+pub data TooFewOff { shift: Shift, off: Int, largest: GroupSize }
+
+pub fn TooFewOff.message(self) -> Text {
+  numbers = "recalls leave {@off} off, but {@largest.text()}"
+  "the number off on kelly may be one below the largest group at most: {numbers}"
+}
+
 fn GroupSize.text(self) -> Text { "platoon {@platoon.letter}'s group {@group} has {@size}" }
 
 pub spec fn GroupSize.is_true_of(self, patterns: [Pattern?]) -> Bool {
@@ -19,7 +27,11 @@ pub spec fn GroupSize.is_true_of(self, patterns: [Pattern?]) -> Bool {
   })
 }
 
-// Every shift has the same number of members off on kelly days, give or take one.
+pub spec fn GroupSize.is_largest_of(self, patterns: [Pattern?]) -> Bool {
+  @is_true_of(patterns) and every turn: Shift { count_off(patterns, turn) <= @size }
+}
+
+// Before any recalls, every shift has the same number off on kelly days, give or take one.
 pub spec fn is_even(patterns: [Pattern?]) -> Bool {
   every one: Shift, other: Shift { count_off(patterns, one) <= count_off(patterns, other) + 1 }
 }
@@ -69,6 +81,30 @@ pub fn Headcount.check(self, shift: Shift) {
       and large.size > small.size + 1
   }
 
+  (largest, smallest) = @extremes()
+  if largest.size > smallest.size + 1 { fail Uneven { shift, largest, smallest } }
+}
+
+// Returns none if the shift still has enough off when this many of its group are recalled.
+pub fn Headcount.too_few_off(self, shift: Shift, recalled: Size) -> TooFewOff? {
+  spec left = count_off(@patterns, shift) - recalled
+  claim (result is none) == every turn: Shift { count_off(@patterns, turn) <= left + 1 }
+  claim if result is some(found) {
+    found.shift == shift and found.off == left and found.largest.is_largest_of(@patterns)
+  }
+
+  (largest, _) = @extremes()
+  off = @sizes[shift % (rotation.platoon_count * @spacing)] - recalled
+  if off < largest.size - 1 { TooFewOff { shift, off, largest } } else { none }
+}
+
+// Returns the largest group and the smallest.
+fn Headcount.extremes(self) -> (GroupSize, GroupSize) {
+  claim result.0.is_largest_of(@patterns) and result.1.is_true_of(@patterns)
+  claim every turn: Shift { result.1.size <= count_off(@patterns, turn) }
+  claim any turn: Shift { result.0.size == count_off(@patterns, turn) }
+  claim any turn: Shift { result.1.size == count_off(@patterns, turn) }
+
   // Each group has one kelly day in the first cycle, and every later cycle repeats that one.
   var fullest: Shift = 0, emptiest: Shift = 0
   for day in 0..rotation.platoon_count * @spacing {
@@ -83,8 +119,7 @@ pub fn Headcount.check(self, shift: Shift) {
 
   prove count_off(@patterns, fullest) == @sizes[fullest]
   prove count_off(@patterns, emptiest) == @sizes[emptiest]
-  (largest, smallest) = (@group_off(fullest), @group_off(emptiest))
-  if largest.size > smallest.size + 1 { fail Uneven { shift, largest, smallest } }
+  (@group_off(fullest), @group_off(emptiest))
 }
 
 fn Headcount.group_off(self, day: Shift) -> GroupSize {

@@ -7,7 +7,7 @@ import time { Date }
 import user
 import ./calendar
 import ./changes { Entry }
-import ./headcount { Uneven }
+import ./headcount { TooFewOff, Uneven }
 import ./roster
 import ./rotation { Spacing }
 import ./schedule { Schedule }
@@ -73,7 +73,10 @@ fn main() -> u8 {
   }
 
   plan = Schedule.new(careers, options.spacing) catch e {
-    return report(1, uneven_message(e, entries, dates))
+    return report(1, match e {
+      Uneven(uneven) => uneven_message(uneven, entries, dates)
+      TooFewOff(few) => blame_changes("on {dates.date(few.shift)}, {few.message()}")
+    })
   }
 
   user.any_pager(add => calendar.write(plan, dates, entries is not none, add)) catch e {

@@ -379,8 +379,11 @@ test "a recall never takes a member over the cap" with scenarios {
 
 test "a recalled member still counts in their group's size" with scenarios {
   with_roster(seven_members, () => {
-    calendar = run_changes("2027-01-04,Tom Brooks,recall,,\n", "--spacing 2").stdout
-    expect calendar.contains("\nOff on kelly               |  2  0  2  1  2  1  2  1  2 |  1  2\n")
+    rows = "2027-01-07,Ann Lee,recall,,\n2027-01-07,Tom Brooks,leave,,\n"
+    expect run_changes(rows, "--spacing 2") == changes_refusal(
+      "on 2027-01-07, kelly groups may differ in size by one at most: "
+        + "platoon A's group 1 has 2, but platoon A's group 2 has 0"
+    )
   })
 }
 
@@ -434,5 +437,30 @@ test "a recall is judged after all of its date's changes" with scenarios {
     expect calendar.contains("\nOff on kelly               |  1  2  0  1  1  1  1 |  1  1\n")
     expect run_changes(rows.replace("02-09,Dana", "02-10,Dana"), "--spacing 2")
       == too_few_off("2027-02-09", 0, "platoon A's group 1 has 2")
+  })
+}
+
+test "a recall on the first shift counts once, against a group in any platoon" with scenarios {
+  with_roster(seven_members, () => {
+    recall = "2027-01-01,Ann Lee,recall,,\n"
+    expect run_changes(recall, "--spacing 2").exit_code == 0
+    rows = "{recall}2027-01-01,Dana Jones,move,C,2\n"
+    expect run_changes(rows, "--spacing 2")
+      == too_few_off("2027-01-01", 0, "platoon C's group 2 has 2")
+  })
+}
+
+test "every other refusal comes ahead of too few off, even from a later date" with scenarios {
+  later = each(
+    "2030-01-01,Ben Cole,leave,,\n",
+    "2030-01-01,Ben Cole,join,A,3\n",
+    "2027-03-21,Ken Ito,move,A,1\n",
+    "2027-01-25,Ken Ito,recall,,\n",
+  )
+
+  with_roster(example_roster, () => {
+    alone = run_changes(later)
+    expect alone.exit_code == 1
+    expect run_changes("{later}2027-01-04,Tom Brooks,recall,,\n") == alone
   })
 }

@@ -1,6 +1,6 @@
 // A whole department's rotation, which exists only if its kelly days are spread evenly.
 import ./career { Career, only_a_change_alters_the_group }
-import ./headcount { Headcount, Uneven }
+import ./headcount { Headcount, TooFewOff, Uneven }
 import ./rotation { Pattern, Platoon, Shift, Spacing }
 
 // A row of the roster.
@@ -12,14 +12,14 @@ pub type Schedule { pub readonly careers: List<Career>, pub readonly spacing: Sp
   claim is_always_even(@careers)
   claim every date: Shift { has_even_number_off(@careers, date) }
 
-// With the groups as they stand on any date, every shift has the same number of members off on
-// kelly days, give or take one.
+// On every date, the kelly groups are the same size, give or take one.
 spec fn is_always_even(careers: [Career]) -> Bool {
   every date: Shift { headcount.is_even(standing(careers, date)) }
 }
 
 // The number who really have a kelly day on this date is within one of every group's size.
 spec fn has_even_number_off(careers: [Career], date: Shift) -> Bool {
+  opaque
   every turn: Shift {
     -1 <= headcount.count_off(standing(careers, date), turn) - number_off(careers, date) <= 1
   }
@@ -36,7 +36,8 @@ spec fn standing(careers: [Career], date: Shift) -> List<Pattern?> {
 pub fn Schedule.new(careers: [Career], spacing: Spacing) -> Schedule {
   proved require every career in careers { career.history.has_spacing(spacing) }
 
-  claim succeeds == is_always_even(careers)
+  claim succeeds
+    == (is_always_even(careers) and every date: Shift { has_even_number_off(careers, date) })
   claim if succeeds { result.careers == careers and result.spacing == spacing }
 
   // A refusal sends the scheduler to two groups that really are too far apart on that date.
@@ -46,6 +47,12 @@ pub fn Schedule.new(careers: [Career], spacing: Spacing) -> Schedule {
       and large.size > small.size + 1
   }
 
+  // Recalls are only blamed if the groups are even on every date, and then at the first bad one.
+  claim if fails TooFewOff(found) {
+    is_always_even(careers) and is_first_with_too_few(found, careers)
+  }
+
+  recalls = recalls_by_shift(careers)
   placed_on = people_to_place(careers)
   last = placed_on.keys().max() else 0
   prove every shift: Shift {
@@ -58,11 +65,16 @@ pub fn Schedule.new(careers: [Career], spacing: Spacing) -> Schedule {
     }
   }
 
-  var count = Headcount.new(careers.size, spacing)
+  var count = Headcount.new(careers.size, spacing), too_few: TooFewOff? = none
   for shift in 0..last + 1 {
     invariant count.patterns.size == careers.size and count.spacing == spacing
     invariant if shift > 0 { count.patterns == standing(careers, shift - 1) }
     invariant every date in 0..shift { headcount.is_even(standing(careers, date)) }
+    invariant if too_few is some(found) {
+      is_first_with_too_few(found, careers)
+    } else {
+      every date in 0..shift { has_even_number_off(careers, date) }
+    }
 
     prove every person, career in careers {
       is_listed(placed_on, shift, person)
@@ -75,6 +87,8 @@ pub fn Schedule.new(careers: [Career], spacing: Spacing) -> Schedule {
 
     people = placed_on.get(shift) else {
       prove count.patterns == standing(careers, shift)
+      prove number_recalled(careers, shift) == 0
+      proof only_recalls_alter_the_number_off(careers, shift)
       continue
     }
 
@@ -89,6 +103,10 @@ pub fn Schedule.new(careers: [Career], spacing: Spacing) -> Schedule {
 
     prove count.patterns == standing(careers, shift)
     count.check(shift)
+    proof only_recalls_alter_the_number_off(careers, shift)
+    if too_few is none and recalls.get(shift) is some(recalled) {
+      too_few = count.too_few_off(shift, recalled)
+    }
   }
 
   prove every date: Shift {
@@ -97,7 +115,69 @@ pub fn Schedule.new(careers: [Career], spacing: Spacing) -> Schedule {
     groups_stay_after_the_last_change(careers, last, date)
   }
 
+  if too_few is some(found) { fail found }
+  prove every date: Shift {
+    if date > last { has_even_number_off(careers, date) }
+  } by {
+    prove number_recalled(careers, date) == 0
+    only_recalls_alter_the_number_off(careers, date)
+  }
+
   Schedule { careers, spacing }
+}
+
+spec fn is_first_with_too_few(found: TooFewOff, careers: [Career]) -> Bool {
+  opaque
+  found.off == number_off(careers, found.shift)
+    and found.largest.is_largest_of(standing(careers, found.shift))
+    and not has_even_number_off(careers, found.shift)
+    and every date in 0..found.shift { has_even_number_off(careers, date) }
+}
+
+// Counts the members who are recalled, for each shift that has any.
+fn recalls_by_shift(careers: [Career]) -> Map<Shift, Size> {
+  claim every shift: Shift {
+    (result.get(shift) else 0) == number_recalled(careers, shift)
+  }
+
+  var recalls = Map<Shift, Size>()
+  for person, career in careers {
+    invariant every shift: Shift {
+      (recalls.get(shift) else 0) == number_recalled(careers[..person], shift)
+    }
+
+    for at, change in career.history.changes {
+      invariant every shift: Shift {
+        (recalls.get(shift) else 0)
+          == number_recalled(careers[..person], shift)
+            + Int(any made in career.history.changes[..at] {
+              made.shift == shift and made.action is :recall
+            })
+      }
+
+      if change.action is :recall { recalls.get_or_insert(change.shift, 0) += 1 }
+    }
+  }
+
+  recalls
+}
+
+spec fn number_recalled(careers: [Career], date: Shift) -> Int {
+  careers.count(career => career.history.is_recalled(date))
+}
+
+proof fn only_recalls_alter_the_number_off(careers: [Career], date: Shift) {
+  spec groups = standing(careers, date)
+  spec off = headcount.count_off(groups, date) - number_recalled(careers, date)
+  claim number_off(careers, date) == off
+  claim if headcount.is_even(groups) and number_recalled(careers, date) == 0 {
+    has_even_number_off(careers, date)
+  }
+
+  claim if headcount.is_even(groups) {
+    has_even_number_off(careers, date)
+      == every turn: Shift { headcount.count_off(groups, turn) <= off + 1 }
+  }
 }
 
 // Lists everyone under the first shift, and then under each shift on which they have a change.
@@ -188,4 +268,22 @@ pub fn Schedule.members_off(self, shift: Shift) -> Size {
       - @careers.count(career => career.history.is_recalled(shift))
 
   @careers.count(career => career.duty(shift) is :kelly_day)
+}
+
+// Whoever is recalled, shifts with the same groups have the same number off, give or take one.
+pub proof fn shifts_have_the_same_number_off(plan: Schedule, one: Shift, other: Shift) {
+  require standing(plan.careers, one) == standing(plan.careers, other)
+
+  claim plan.members_off(one) <= plan.members_off(other) + 1
+}
+
+// This is what the rule costs the scheduler.
+pub proof fn only_one_of_a_largest_group_is_recalled(plan: Schedule, date: Shift, turn: Shift) {
+  require number_recalled(plan.careers, date) > 0
+
+  spec groups = standing(plan.careers, date)
+  claim number_recalled(plan.careers, date) == 1
+  claim headcount.count_off(groups, turn) <= headcount.count_off(groups, date)
+
+  only_recalls_alter_the_number_off(plan.careers, date)
 }
