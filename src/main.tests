@@ -464,3 +464,24 @@ test "every other refusal comes ahead of too few off, even from a later date" wi
     expect run_changes("{later}2027-01-04,Tom Brooks,recall,,\n") == alone
   })
 }
+
+test "a second changes file is a wrong command line" with scenarios {
+  with_roster(two_members, () => {
+    hires = "2027-02-01,Bob Ray,leave,,\n2027-02-01,Eve Park,join,B,4\n"
+    scenarios.write_file("hires.csv", "{changes_header}{hires}")
+    scenarios.write_file("recalls.csv", "{changes_header}2027-01-28,Ann Lee,recall,,\n")
+    expect run_kelly("--changes hires.csv --changes {each("recalls.csv", "hires.csv")}")
+      == refusal(2, "--changes can be given only once (see --help)")
+  })
+}
+
+test "any other option may be repeated, and its last value is used" with scenarios {
+  with_roster(two_members, () => {
+    once = run_kelly("--spacing 3 --from 2028-01-01")
+    earlier = each("--first-shift 2026-01-01", "--spacing 4", "--from 2029-01-01")
+    expect once.exit_code == 0
+    expect run_command(
+      "roster.csv {earlier} --first-shift 2027-01-01 --spacing 3 --from 2028-01-01"
+    ) == once
+  })
+}
