@@ -485,3 +485,43 @@ test "any other option may be repeated, and its last value is used" with scenari
     ) == once
   })
 }
+
+// The ways to name a file on the command line.
+table Naming | prefix: Str {
+  operand    | ""
+  separate   | "--changes "
+  joined     | "--changes="
+}
+
+type Namings = List<Naming> where it.size <= 4
+
+// Each file brings one member of its own, so the calendar shows whether the file was used.
+test "a calendar has what's in every file that the command line names" (
+  namings: Namings,
+  roster_at: u8,
+) with scenarios {
+  var files = copy namings[..]
+  files.insert(Int(roster_at) % (files.size + 1), :operand)
+  with_roster("", () => {
+    var arguments = "--first-shift 2027-01-01"
+    for at, naming in files {
+      contents = if naming is :operand {
+        "{header}Member {at},A,{at + 1}\n"
+      } else {
+        "{changes_header}2027-02-01,Member {at},join,A,{at + 1}\n"
+      }
+
+      scenarios.write_file("{at}.csv", contents)
+      arguments.add(" {naming.prefix}{at}.csv")
+    }
+
+    run = run_command(arguments)
+    if run.exit_code == 0 {
+      for at in 0..files.size { expect run.stdout.contains("\nMember {at}, platoon A") }
+    } else {
+      // A roster, with one file of changes or none, is always right.
+      expect run.exit_code == 2 and run.stdout == ""
+      expect files.size > 2 or files.count(naming => naming is :operand) > 1
+    }
+  })
+}
