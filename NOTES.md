@@ -38,6 +38,7 @@ These hold across any changes.
 - Members are listed by platoon, and then by kelly group. Within a group, the roster's members come first, in its order, even if they've left and rejoined. Newcomers follow by their first join's date, and then its line.
 - A month's grid begins its weeks on Sunday.
 - The calendar needn't fit 80 columns.
+- A second `--changes` is refused before any file is read. If any other option is repeated, its last value is used.
 - Changes come in any order, and take effect as their date's shift begins. All are checked and applied, whatever year is shown.
 - The changes are read by the roster's rules for headings, rows, cells and names. A date is written as 2027-03-03, and the kind of change may be in either case. The file needs its header, but may have no changes.
 - Someone who leaves and rejoins is one member, under their earliest spelling. Their hours, rest and kelly days from before they left still count.

@@ -17,7 +17,7 @@ The roster is a CSV file in UTF-8, with a row for each member. Other columns are
 - `--first-shift DATE` is platoon A's first shift, and begins the first work period. B works the next day, and C the day after.
 - `--spacing N` gives each member a kelly day every N of their platoon's shifts. It's 9 by default, and can be 2 to 9, since anything wider would break the cap. Kelly groups run from 1 to N. Group 1 is off on its platoon's first shift, group 2 on its second, and so on.
 - `--from DATE` shows a later year of the same rotation. Use it for next year, and keep `--first-shift` and `--spacing` as they were. Changing those, or editing the roster, starts a new pattern, and the rules aren't checked across the edit.
-- `--changes FILE` gives the hires, transfers, retirements and recalls since the first shift, as described below.
+- `--changes FILE` gives the hires, transfers, retirements and recalls since the first shift, as described below. They all go in one file: giving `--changes` more than once is a wrong command line.
 
 A roster is refused if any two kelly groups, in any platoons, differ in size by more than one member. An empty group counts.
 

@@ -29,6 +29,16 @@ Options is cli.Cli {
   changes as "--changes FILE"
 }
 
+// std/cli keeps only a repeated option's last value. Its `reject_repeats` would cover every option,
+// and a List would make --help say that this one can be repeated.
+fn repeats_changes() -> Bool {
+  arguments = Env.args()
+
+  // All that follows `--` is a file's name.
+  end = arguments.find_where(argument => argument == "--") else arguments.size
+  arguments[..end].count(argument => argument.cut('=').0 == "--changes") > 1
+}
+
 fn report(exit_code: u8, message: Str) -> u8 {
   io.report(exit_code, "kelly: {system.unquoted_line(message)}")
 }
@@ -50,6 +60,10 @@ fn uneven_message(uneven: Uneven, entries: List<Entry>?, dates: Year) -> Text {
 
 fn main() -> u8 {
   options = cli.read<Options>("kelly") catch e { return cli.report(e) }
+  if repeats_changes() {
+    return cli.report(cli.invalid("kelly", "--changes can be given only once"))
+  }
+
   dates = Year.new(options.first_shift, options.from else options.first_shift) catch e {
     return cli.report(cli.invalid("kelly", e.message))
   }

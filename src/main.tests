@@ -475,6 +475,15 @@ test "a second changes file is a wrong command line" with scenarios {
   })
 }
 
+test "a file that's called --changes isn't a second use of the option" with scenarios {
+  with_roster(two_members, () => {
+    once = run_changes("")
+    scenarios.write_file("--changes", two_members)
+    expect once.exit_code == 0
+    expect run_command("--first-shift 2027-01-01 --changes changes.csv -- --changes") == once
+  })
+}
+
 test "any other option may be repeated, and its last value is used" with scenarios {
   with_roster(two_members, () => {
     once = run_kelly("--spacing 3 --from 2028-01-01")
