@@ -534,3 +534,50 @@ test "a calendar has what's in every file that the command line names" (
     }
   })
 }
+
+test "a shift that recalls have emptied shows nobody on duty" with scenarios {
+  platoon_a = example_roster.lines()[..10].join("\n")
+  with_roster(platoon_a, () => {
+    run = run_changes("""
+      2027-01-01,Maria Alvarez,recall,,
+      2027-01-04,Tom Brooks,recall,,
+      2027-01-07,Wei Chen,recall,,
+      2027-01-10,Kate Dunn,recall,,
+      2027-01-13,Sam Eze,recall,,
+      2027-01-16,Pat Flynn,recall,,
+      2027-01-19,Luis Garcia,recall,,
+      2027-01-22,Erin Hale,recall,,
+      """)
+    expect run.exit_code == 0 and run.stderr == ""
+    expect run.stdout.contains("""
+      Erin Hale         8 192 192 | 24 24 24 24 24 24 24 24  T | 24 24
+      Ken Ito           9 192 192 | 24 24 24 24 24 24 24 24  K | 24 24
+      Off on kelly                |  0  0  0  0  0  0  0  0  1 |  1  1
+      On duty                     |  9  9  9  9  9  9  9  9  0 |  8  8
+
+      February 2027
+      """)
+  })
+}
+
+test "a shift that a swap has emptied shows nobody on duty" with scenarios {
+  with_roster("{header}Ann Lee,A,9\nBob Ray,B,9\n", () => {
+    run = run_changes("2027-01-05,Ann Lee,move,B,9\n2027-01-05,Bob Ray,move,A,9\n")
+    expect run.exit_code == 0 and run.stderr == ""
+    expect run.stdout.contains("""
+      Ann Lee          9 192 192 | 24 24  -  -  -  -  -  -  - |  -  -
+      Bob Ray          9 168 192 |  -  - 24 24 24 24 24 24  K | 24 24
+      Off on kelly               |  0  0  0  0  0  0  0  0  1 |  0  0
+      On duty                    |  1  1  1  1  1  1  1  1  0 |  1  1
+
+                                 | Sa Tu Fr Mo Th Su We Sa Tu | Fr
+      Platoon B    Group  P1  P2 |  2  5  8 11 14 17 20 23 26 | 29
+      Ann Lee          9 192 192 |  -  T 24 24 24 24 24 24  K | 24
+      Bob Ray          9 168 192 | 24  -  -  -  -  -  -  -  - |  -
+      Off on kelly               |  0  0  0  0  0  0  0  0  1 |  0
+      On duty                    |  1  0  1  1  1  1  1  1  0 |  1
+
+      February 2027
+      """)
+  })
+}
