@@ -137,7 +137,7 @@ pub fn Department.refusal(self) -> Text? {
   too_few_off
 }
 
-// Returns each platoon table's rows of members and its numbers off, without the bars.
+// Returns each platoon table's rows of members and its two totals, without the bars.
 pub fn Department.tables(self, days: [Int]) -> List<Text> {
   people = @people()
   var lines = List<Text>()
@@ -159,6 +159,11 @@ pub fn Department.tables(self, days: [Int]) -> List<Text> {
       if lines.size == lines_before { continue }
       counts = shifts.map(day => "{people.count(person => person.marks[day] == "K")}")
       lines.push("Off on kelly {counts.join(" ")}")
+      on_duty = shifts.map(day => {
+        people.count(person => person.groups[day].starts_with(letter) and person.marks[day] == "24")
+      })
+
+      lines.push("On duty {on_duty.map(count => "{count}").join(" ")}")
     }
   }
 
