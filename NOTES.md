@@ -13,9 +13,10 @@ These hold across any changes.
 6. After 24 hours on, I get at least 48 off.
 7. If a roster is accepted, everyone who has a row in it is on the calendar, with the platoon and kelly group of their own row, until a change of their own says otherwise.
 8. A change never alters anyone's duty on an earlier date, or anyone else's at all.
-9. A run without `--changes` has no transition days, and its calendar and refusals say nothing of changes.
+9. A run without `--changes` has no transition days and no "On duty" row, and its calendar and refusals say nothing of changes.
 10. An accepted recall is always a shift worked, on what would have been my own kelly day.
 11. On every date, the number off on kelly is within one of every group's size on that date, recalls included.
+12. "On duty" is exactly the number of that platoon's members who work that shift.
 
 ## Other rules
 - "Give or take one" is strict: the largest kelly group has at most one more member than the smallest, across all three platoons.
@@ -26,7 +27,7 @@ These hold across any changes.
 - The calendar covers the 366 days from its start, widened to whole work periods, so that every hour in a total can be found on it. The first year has 14 periods, or 378 days.
 - Work periods are numbered from the first shift, and the numbers carry on in later years.
 - A calendar can't begin before the first shift, or run past the year 9999.
-- A roster needs at least one member. A platoon may have none on a month's shifts, and then has no table in that month.
+- A roster needs at least one member. A platoon may have none on a month's shifts, and then has no table in that month, and so no "On duty" row.
 - Members are known by name, with no badge column, so one person under two different names counts as two.
 - No name may be listed twice, since that member could work two platoons' shifts. Only letters, accents and digits make a name different, and case doesn't. So Jo Ann Lee, Jo-Ann Lee and Joann Lee are namesakes, who need an initial or a number in their names.
 - A name needs a letter or a digit, and can't have control characters in it. Each run of whitespace in it is shown as one space.

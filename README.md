@@ -52,6 +52,10 @@ A shift that isn't a kelly day becomes a *transition day* if working it would le
     Ann Lee          1 192 192 |  - 24 24 24 24 24  T |  K 24 24
     Bob Ray          2 192 192 | 24 24 24 24 24 24 24 | 24  K 24
     Ann Lee          9 192 192 | 24  -  -  -  -  -  - |  -  -  -
+    Off on kelly               |  0  0  0  0  0  0  0 |  1  1  0
+    On duty                    |  2  2  2  2  2  2  1 |  1  1  2
+
+With `--changes`, every table ends with "On duty", the number of its members who work each shift. **Check it, since changes that leave a shift short, or even empty, are accepted.** Staffing is your decision.
 
 The changes are refused, with the line, for:
 - a bad cell, a date before the first shift, or a leave with a platoon or group
@@ -110,6 +114,7 @@ For the department:
 - On every date, the number off on kelly is within one of every group's size on that date, recalls included. So any two shifts on which the groups are the same have the same number off, give or take one. That doesn't make every shift equally staffed, since transition days aren't counted.
 - A shift has one recall at most, and none if any group is larger than that day's.
 - The number that's worked out for "Off on kelly" is the size of that day's group, less those who are recalled.
+- The number that's worked out for "On duty" is exactly the members of that day's platoon who work the shift: all of them but those on a kelly day or a transition day.
 - A platoon's table has a row for each member and each of its groups that they're in on the table's shifts, and no others. "Member by member" has everyone who's a member on any of the calendar's dates, once, under their first group. The order of both is only tested.
 
 For a roster that's accepted:

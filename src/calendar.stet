@@ -10,7 +10,7 @@ const changes_key = "T is a transition day, off duty. A dash is a shift outside 
 pub fn write<E>(plan: Schedule, dates: Year, has_changes: Bool, add: fn([u8]) fails E) {
   add(introduction(plan, dates))
   if has_changes { add(changes_key) }
-  for month in dates.months() { add(month_page.render(plan, dates, month)) }
+  for month in dates.months() { add(month_page.render(plan, dates, month, has_changes)) }
 
   members = plan.first_places(dates.shifts())
   add(member_page.summary(members, dates))

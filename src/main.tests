@@ -251,12 +251,16 @@ test "changes that can't be used show no calendar, whatever year is asked for" w
   })
 }
 
-test "a file with no changes adds only a line to the key" with scenarios {
+test "a file with no changes adds only a line to the key, and who's on duty" with scenarios {
   with_roster(three_members, () => {
     key = "T is a transition day, off duty. A dash is a shift outside that row's group.\n"
     plain = run_kelly().stdout
-    expect not plain.contains(key)
-    expect run_changes("").stdout == plain.replace("divides periods.\n", "divides periods.\n{key}")
+    expect not plain.contains(key) and not plain.contains("On duty")
+
+    changed = run_changes("").stdout
+    expect changed.count("\nOn duty ") == plain.count("\nOff on kelly ")
+    expect changed.split('\n').filter(line => not line.starts_with("On duty ")).join("\n")
+      == plain.replace("divides periods.\n", "divides periods.\n{key}")
   })
 }
 
@@ -290,6 +294,7 @@ test "a recall alters only that shift, its hours and the member's own page" with
     expect new_lines(run_changes("", "--spacing 3").stdout, run.stdout) == """
       Ann Lee          1 168 144 |  K 24 24 24 24 24  K 24 24 |  K 24
       Off on kelly               |  1  1  0  0  1  0  1  1  0 |  1  1
+      On duty                    |  1  1  2  2  1  2  1  1  2 |  1  1
       Ann Lee 168 144 144 144 144 144 144 144 144 144 144 144 144 144
       P1      2027-01-01 to 2027-01-27       7    168  Fri Jan 1, Tue Jan 19
       2027-01-10 recall

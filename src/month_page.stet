@@ -5,14 +5,17 @@ import ./rotation { Duty, Platoon, Shift }
 import ./schedule { Place, Schedule }
 import ./year { Month, Year }
 
-pub fn render(plan: Schedule, dates: Year, month: Month) -> Text {
+pub fn render(plan: Schedule, dates: Year, month: Month, has_changes: Bool) -> Text {
   var page = layout.heading(layout.format_date("%B %Y", month.name.first_day()))
   for period in month.periods {
     page.add("Work period {layout.period_name(period)}: {layout.period_dates(dates, period)}\n")
   }
 
   page.add(wall_calendar(plan, dates, month))
-  for platoon in Platoon.all { page.add(platoon_table(plan, dates, month, platoon)) }
+  for platoon in Platoon.all {
+    page.add(platoon_table(plan, dates, month, platoon, has_changes))
+  }
+
   page
 }
 
@@ -32,7 +35,13 @@ fn wall_calendar(plan: Schedule, dates: Year, month: Month) -> Text {
 
 // Has a row for each member and group, and a column for each of the platoon's shifts. A platoon can
 // have no shift when the calendar has only a day or two of the month, and then it has no rows.
-fn platoon_table(plan: Schedule, dates: Year, month: Month, platoon: Platoon) -> Text {
+fn platoon_table(
+  plan: Schedule,
+  dates: Year,
+  month: Month,
+  platoon: Platoon,
+  has_changes: Bool,
+) -> Text {
   shifts = month.shifts.filter(shift => rotation.platoon_on(shift) == platoon)
   places = plan.places_in(platoon, shifts)
   if places.is_empty() { return "" }
@@ -56,6 +65,11 @@ fn platoon_table(plan: Schedule, dates: Year, month: Month, platoon: Platoon) ->
 
   counts = day_cells(shifts, shift => "{plan.members_off(shift)}")
   rows.push(row("Off on kelly", "", no_hours, counts))
+  if has_changes {
+    on_duty = day_cells(shifts, shift => "{plan.members_on_duty(shift)}")
+    rows.push(row("On duty", "", no_hours, on_duty))
+  }
+
   "\n{layout.figures_table(rows)}"
 }
 

@@ -9,7 +9,7 @@ fn first_page(first_shift: Str, changed: Str = "") -> Text {
   dates = Year.new(first, first)
   entries = changes.parse("date,name,change,platoon,kelly_group\n{changed}", first, 7)
   careers = changes.apply(roster.parse(members, 7), entries, first)
-  render(Schedule.new(careers, 7), dates, dates.months()[0])
+  render(Schedule.new(careers, 7), dates, dates.months()[0], has_changes: not entries.is_empty())
 }
 
 test "a month has each member's hours, shifts and kelly days" {
@@ -72,11 +72,13 @@ test "a member has one row for each group, with a dash under the shifts outside 
     Ann Lee          2 144 192 |  -  -  -  -  T 24 24 24  K | 24 24
     Bo Chen          3 120 168 | 24 24  K 24  -  -  - 24 24 |  K 24
     Off on kelly               |  1  0  1  0  0  0  0  0  1 |  1  0
+    On duty                    |  1  2  0  1  0  1  1  2  1 |  1  2
 
                                | Su We Sa Tu Fr Mo Th Su We | Sa
     Platoon C    Group  P1  P2 |  3  6  9 12 15 18 21 24 27 | 30
     Ann Lee          1 144 192 |  -  T 24 24  -  -  -  -  - |  -
     Off on kelly               |  0  0  0  0  0  0  0  0  0 |  0
+    On duty                    |  0  0  1  1  0  0  0  0  0 |  0
 
     """)
 }

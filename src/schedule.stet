@@ -270,6 +270,18 @@ pub fn Schedule.members_off(self, shift: Shift) -> Size {
   @careers.count(career => career.duty(shift) is :kelly_day)
 }
 
+pub fn Schedule.members_on_duty(self, shift: Shift) -> Size {
+  // It's the members of that day's platoon, less those who have a kelly day or a transition day.
+  claim result == @careers.count(career => {
+    career.history.pattern_on(shift) is some(own)
+      and own.platoon.first_shift == shift % 3
+      and career.duty(shift) is not :kelly_day
+      and not career.transition_days.has(shift)
+  })
+
+  @careers.count(career => career.duty(shift) is :working)
+}
+
 // Whoever is recalled, shifts with the same groups have the same number off, give or take one.
 pub proof fn shifts_have_the_same_number_off(plan: Schedule, one: Shift, other: Shift) {
   require standing(plan.careers, one) == standing(plan.careers, other)
