@@ -586,3 +586,14 @@ test "a shift that a swap has emptied shows nobody on duty" with scenarios {
       """)
   })
 }
+
+test "a name that's only an accent is refused, in the roster or the changes" with scenarios {
+  reason = "the name has no letter or digit in it"
+  with_roster("{header}\u{301},A,1\n", () => {
+    expect run_kelly() == refusal(1, "line 2: {reason}")
+
+    scenarios.write_file("roster.csv", "{header}Jose\u{301},A,1\n")
+    expect run_changes("2027-02-01,Eve Park,join,B,4\n2027-02-01,-\u{301},join,C,1\n")
+      == changes_refusal("line 3: {reason}")
+  })
+}
