@@ -139,6 +139,34 @@ test "no punctuation, symbol, space or format character makes a second member" {
   }
 }
 
+fn is_a_name(cell: Str) -> Bool {
+  _ = read_name(cell) catch _ { return false }
+  true
+}
+
+// The roster and the changes both read their names by `read_name`.
+test "nothing but a letter or a digit makes a name, alone or in company" {
+  for c in characters(each("M", "P", "S", "Z", "Cc", "Cf")) {
+    for company in ["", "\u{301}", "-", "\u{2bb}", "\u{3164}"] {
+      expect not is_a_name("{company}{c}") and not is_a_name("{c}{company}")
+    }
+  }
+}
+
+test "any letter or digit that shows makes a name, with or without an accent" {
+  for c in characters(each("L", "N")) {
+    is_apostrophe = c is '\u{2b9}'..='\u{2bf}'
+    if is_apostrophe or unicode.is_default_ignorable(c) { continue }
+    expect is_a_name("{c}") and is_a_name("\u{301}{c}\u{301}")
+  }
+}
+
+test "any mark that shows tells namesakes apart" {
+  for c in characters("M").filter(mark => not unicode.is_default_ignorable(mark)) {
+    expect are_two_members("Ann Lee", "Ann Lee{c}")
+  }
+}
+
 // Pads one cell at a time, in the header, a blank row and a member's row.
 test "spaces and invisible characters around a cell don't change how it's read" {
   rows: List<List<Text>> = [["Name", "Platoon", "Kelly Group"], ["", "", ""], ["Ann", "B", "3"]]
