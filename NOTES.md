@@ -30,7 +30,7 @@ These hold across any changes.
 - A roster needs at least one member. A platoon may have none on a month's shifts, and then has no table in that month, and so no "On duty" row.
 - Members are known by name, with no badge column, so one person under two different names counts as two.
 - No name may be listed twice, since that member could work two platoons' shifts. Only letters, accents and digits make a name different, and case doesn't. So Jo Ann Lee, Jo-Ann Lee and Joann Lee are namesakes, who need an initial or a number in their names.
-- A name needs a letter or a digit, and can't have control characters in it. Each run of whitespace in it is shown as one space.
+- A name needs a letter or a digit, and an accent or other combining mark is neither. It can't have control characters in it. Each run of whitespace in it is shown as one space.
 - Column headings and platoon letters may be in either case, a heading may have a space for its underscore, and blank rows are skipped, even above the header.
 - Any other row needs as many cells as the header, and the name, platoon and kelly group can each have only one column.
 - A heading, a platoon or a kelly group is read as it looks: any run of whitespace is one space, and invisible characters are ignored.

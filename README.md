@@ -138,6 +138,6 @@ For every first shift and start date:
 
 ## What's only tested
 - **The pages.** The tests read the whole printed calendar back, and hold it to the rules above: every month's grid and tables, the summary and every member's own page. They use generated rosters, spacings and dates. Written-out cases add a later year at every spacing, empty groups, empty platoons, groups of ten or eleven, and the years 0 and 9999.
-- **Reading the roster,** including that a good one is accepted, the rule about joined rows, and the messages for a bad one. Stray quotes are tried in every pair of cells of small rosters, and ditto marks in generated ones.
+- **Reading the roster,** including that a good one is accepted, the rule about joined rows, and the messages for a bad one. Stray quotes are tried in every pair of cells of small rosters, and ditto marks in generated ones. Every letter, digit, mark, symbol and piece of punctuation is tried as a name.
 - **The pages and refusals with changes.** Drawn joins, moves, leaves and recalls are put through a slow model that goes a day at a time. The program has to refuse the same ones for close kelly days, faulty recalls, uneven groups or too few off, and print the same platoon tables and members' pages. Other draws crowd several changes onto one date, and compare only the refusals. Bad cells, second changes on one date and the other messages have written-out cases.
 - **The command line,** the exit codes and the pager. One script runs a pager on a real terminal, another runs a roster of 20,000, a third runs 100,000 changes that reach the year 9999, and a fourth runs 200,000 recalls.

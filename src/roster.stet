@@ -254,7 +254,7 @@ pub fn read_name(cell: Str) -> Text {
   name = one_spaced(cell)
   if name.is_blank() { fail Problem.blank_name }
   if name.char_list().any(c => c.is_unsafe_to_print()) { fail Problem.unprintable_name }
-  if name_key(name).is_empty() { fail Problem.letterless_name }
+  if not as_seen(name).char_list().any(is_letter_or_digit) { fail Problem.letterless_name }
   name
 }
 
@@ -278,7 +278,12 @@ pub fn name_key(name: Str) -> Text {
 
 // Only letters, their accents and numbers do.
 fn tells_names_apart(c: Char) -> Bool {
+  is_letter_or_digit(c) or unicode.category(c).label[0] == 'M'
+}
+
+// An accent or other combining mark is neither.
+fn is_letter_or_digit(c: Char) -> Bool {
   // Unicode counts these as letters, but people type them for an apostrophe, as in Kaʻaihue.
   if c is '\u{2b9}'..='\u{2bf}' { return false }
-  unicode.category(c).label[0] is 'L' | 'M' | 'N'
+  unicode.category(c).label[0] is 'L' | 'N'
 }
