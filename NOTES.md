@@ -1,7 +1,7 @@
 # Notes
 
 ## Open questions
-- **Should a recall be allowed to cause overtime?** At a spacing of 9, a member already works 192 hours in a full period, so any recall would make it 216. We keep the cap. If the recall is before the period's last shift, it's accepted, and that last shift becomes a transition day, which leaves that shift one short. If the recalled shift would itself be the ninth, the recall is refused, so someone who works the whole period in group 9 can't be recalled. The other choices are to refuse both kinds, or to let recalls go over the cap.
+None.
 
 ## Rules that must always hold
 These hold across any changes.

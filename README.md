@@ -65,6 +65,8 @@ The changes are refused, with the line, for:
 
 They're also refused, with the date, if two groups differ by more than one member after all of that date's changes.
 
+So a retirement that leaves the groups uneven needs a move or a hire to fill the gap. That move may be dated earlier, which helps when a move on the same day would bring two kelly days too close. With the example roster, Ben Cole can leave on 2027-06-01 if Linh Tran moves to C9 on 2027-05-29.
+
 ## Recalls
 To call someone in on their kelly day, add a `recall` to the changes, with the platoon and kelly group left blank. It's read like any other change, and is that member's one change on its date.
 

@@ -597,3 +597,17 @@ test "a name that's only an accent is refused, in the roster or the changes" wit
       == changes_refusal("line 3: {reason}")
   })
 }
+
+test "the move that fills a retirement's gap may be dated earlier" with scenarios {
+  with_roster(example_roster, () => {
+    leave = "2027-06-01,Ben Cole,leave,,\n"
+    expect run_changes(leave) == changes_refusal(
+      "on 2027-06-01, kelly groups may differ in size by one at most: "
+        + "platoon A's group 1 has 2, but platoon C's group 9 has 0"
+    )
+    expect run_changes("{leave}2027-06-01,Linh Tran,move,C,9\n") == changes_refusal(
+      "line 3: kelly days on 2027-05-29 and 2027-06-11 would be closer than the spacing"
+    )
+    expect run_changes("{leave}2027-05-29,Linh Tran,move,C,9\n").exit_code == 0
+  })
+}
