@@ -27,6 +27,9 @@ test "$(grep -c '^2027-06-.. leave$' calendar)" = 5400
 test "$(grep -c '^2027-06-.. join [ABC][1-9]$' calendar)" = 5400
 test "$(grep '^Off on kelly' calendar | grep -o '[0-9][0-9]*' | sort -u)" = 200
 
+# Each platoon has 1,800 members. No hire has a transition day, so all but 200 work every shift.
+test "$(grep '^On duty' calendar | grep -o '[0-9][0-9]*' | sort -u)" = 1600
+
 echo "The last of the changes is checked too."
 echo "9999-11-30,Another,join,A,1" >> changes.csv
 code=0

@@ -26,6 +26,17 @@ test "$(grep -c ' recall$' calendar)" = 56
 test "$(grep -c ' transition day$' calendar)" = 7
 test "$(grep -c '^P.*  8    192' calendar)" = 14
 
+echo "The last of the recalls is refused once another group is larger."
+last=$(tail -n 1 changes.csv | cut -d , -f 1)
+cp changes.csv uneven.csv
+for group in A,2 B,1 B,2 C,1 C,2; do echo "$last,Hire ${group%,*}${group#*,},join,$group"; done >> uneven.csv
+echo "$last,Another,join,C,2" >> uneven.csv
+code=0
+"$PROGRAM" roster.csv --first-shift 2027-01-01 --spacing 2 --changes uneven.csv > calendar 2> error || code=$?
+test "$code" = 1
+test ! -s calendar
+grep -q "on $last, .* recalls leave 0 off, but platoon C's group 2 has 2" error
+
 echo "A recall that breaks the cap is refused, however far off it is."
 echo "5700-03-06,Ann Lee,recall,," >> changes.csv
 code=0
