@@ -113,7 +113,7 @@ For a member who has no changes, in any platoon and group, at any spacing:
 
 For the department:
 - On every date, the kelly groups are the same size, give or take one.
-- On every date, the number off on kelly is within one of every group's size on that date, recalls included. So any two shifts on which the groups are the same have the same number off, give or take one. That doesn't make every shift equally staffed, since transition days aren't counted.
+- On every date, the number off on kelly is within one of every group's size on that date, recalls included. So while everyone stays in their group, every shift has the same number off, give or take one. That doesn't make every shift equally staffed, since transition days aren't counted.
 - A shift has one recall at most, and none if any group is larger than that day's.
 - The number that's worked out for "Off on kelly" is the size of that day's group, less those who are recalled.
 - The number that's worked out for "On duty" is exactly the members of that day's platoon who work the shift: all of them but those on a kelly day or a transition day.
@@ -142,4 +142,4 @@ For every first shift and start date:
 - **The pages.** The tests read the whole printed calendar back, and hold it to the rules above: every month's grid and tables, the summary and every member's own page. They use generated rosters, spacings and dates. Written-out cases add a later year at every spacing, empty groups, empty platoons, groups of ten or eleven, and the years 0 and 9999.
 - **Reading the roster,** including that a good one is accepted, the rule about joined rows, and the messages for a bad one. Stray quotes are tried in every pair of cells of small rosters, and ditto marks in generated ones. Every letter, digit, mark, symbol and piece of punctuation is tried as a name.
 - **The pages and refusals with changes.** Drawn joins, moves, leaves and recalls are put through a slow model that goes a day at a time. The program has to refuse the same ones for close kelly days, faulty recalls, uneven groups or too few off, and print the same platoon tables and members' pages. Other draws crowd several changes onto one date, and compare only the refusals. Bad cells, second changes on one date and the other messages have written-out cases.
-- **The command line,** the exit codes and the pager. One script runs a pager on a real terminal, another runs a roster of 20,000, a third runs 100,000 changes that reach the year 9999, and a fourth runs 200,000 recalls.
+- **The command line,** the exit codes and the pager. Drawn command lines check that no file that's named is ignored. One script runs a pager on a real terminal, another runs a roster of 20,000, a third runs 100,000 changes that reach the year 9999, and a fourth runs 200,000 recalls.

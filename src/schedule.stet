@@ -104,6 +104,8 @@ pub fn Schedule.new(careers: [Career], spacing: Spacing) -> Schedule {
     prove count.patterns == standing(careers, shift)
     count.check(shift)
     proof only_recalls_alter_the_number_off(careers, shift)
+
+    // This refusal waits until the end, since uneven groups on a later date come ahead of it.
     if too_few is none and recalls.get(shift) is some(recalled) {
       too_few = count.too_few_off(shift, recalled)
     }
