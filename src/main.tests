@@ -396,6 +396,8 @@ test "an uneven roster is neither mended by a recall nor blamed on one" with sce
   with_roster("{header}Ann,A,1\nBo,A,1\n", () => {
     run = run_changes("2027-01-01,Bo,recall,,\n")
     expect run.exit_code == 1 and run == run_changes("")
+    expect run_changes("2027-01-01,Bo,recall,,\n2027-01-02,Bo,leave,,\n") == run
+    expect run.stderr.contains("the roster is uneven on 2027-01-01, before any changes")
   })
 }
 
@@ -609,5 +611,49 @@ test "the move that fills a retirement's gap may be dated earlier" with scenario
       "line 3: kelly days on 2027-05-29 and 2027-06-11 would be closer than the spacing"
     )
     expect run_changes("{leave}2027-05-29,Linh Tran,move,C,9\n").exit_code == 0
+  })
+}
+
+test "both files may be a spreadsheet's exports" with scenarios {
+  roster = "\u{feff},,,\r\nKelly Group,Rank,NAME,Platoon\r\n"
+    + " 2 ,Captain,\"Lee,  Ann\",a\r\n,,,\r\n1,,Bob Ray, c \r\n"
+  changes = "\u{feff}Name,Why,Date,Change,Kelly Group,Platoon\r\n"
+    + "Eve Park,\"Hired,\r\nat last\",2027-03-10,JOIN,3,b\r\n,,,,,\r\n"
+    + "bob ray,Retired,2027-04-01,Leave,,\r\n"
+  with_roster(roster, () => {
+    scenarios.write_file("changes.csv", changes)
+    run = run_command(
+      "roster.csv --first-shift 2027-01-30 --spacing 9 --spacing 4 --changes=changes.csv"
+    )
+    expect run.exit_code == 0 and run.stderr == ""
+    expect run.stdout.contains("""
+      Lee, Ann 168 144 168 168 168 144 168 168 168 144 168 168 168 144
+      Eve Park   0  96 144 168 168 168 144 168 168 168 144 168 168 168
+      Bob Ray  144 168  48   0   0   0   0   0   0   0   0   0   0   0
+
+      Lee, Ann, platoon A, kelly group 2
+      """)
+    expect run.stdout.contains("\n2027-03-10 join B3\n\nBob Ray, platoon C, kelly group 1\n")
+    expect run.stdout.ends_with("\n2027-04-01 leave\n")
+  })
+}
+
+test "a roster that lists someone twice shows no calendar" with scenarios {
+  with_roster("{header}Jo Ann Lee,A,1\nBob Ray,A,2\nJO-ANN LEE,B,1\n", () => {
+    expect run_kelly() == refusal(1, "line 4: this name is already on line 2")
+  })
+}
+
+test "changes whose ditto marks join two rows show no calendar" with scenarios {
+  with_roster(three_members, () => {
+    expect run_changes("2027-03-03,Ann Lee,leave,,\n\",Bob Ray,leave,,\n\",Cy Dunn,leave,,\n")
+      == changes_refusal("line 3: a stray quote or a ditto mark may have joined rows")
+  })
+}
+
+test "a recall two days after a shift on another platoon is refused" with scenarios {
+  with_roster("{header}Ann Lee,A,9\n", () => {
+    expect run_changes("2027-01-05,Ann Lee,move,C,2\n2027-01-06,Ann Lee,recall,,\n")
+      == changes_refusal("line 3: this recall would leave the member under 48 hours off")
   })
 }
