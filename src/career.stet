@@ -116,7 +116,8 @@ pub fn History.is_recalled(self, shift: Shift) -> Bool {
   made > 0 and @changes[made - 1].shift == shift and @changes[made - 1].action is :recall
 }
 
-pub spec fn History.has_spacing(self, spacing: Spacing) -> Bool {
+// Every group that they're ever in has this setting of the spacing.
+pub spec fn History.uses_spacing(self, spacing: Spacing) -> Bool {
   (@start?.spacing else spacing) == spacing
     and every change in @changes { (change.pattern()?.spacing else spacing) == spacing }
 }
@@ -176,7 +177,7 @@ fn History.unsettled_shifts(self) -> List<Shift> {
 // A history, with the transition days that it calls for.
 pub type Career { pub readonly history: History, pub readonly transition_days: Set<Shift> }
   claim every shift: Shift { is_decided(@history, @transition_days, shift) }
-  claim @history.keeps_spacing()
+  claim @history.has_no_close_kelly_days()
   claim @history.works_every_recall(@transition_days)
 
 // A shift is a transition day if, and only if, it's due to be worked and that would break a rule.
@@ -204,7 +205,7 @@ spec fn History.works_every_recall(self, days: Set<Shift>) -> Bool {
   }
 }
 
-spec fn History.keeps_spacing(self) -> Bool {
+spec fn History.has_no_close_kelly_days(self) -> Bool {
   every earlier: Shift, later: Shift { not @are_too_close(earlier, later) }
 }
 
@@ -215,7 +216,9 @@ spec fn History.are_too_close(self, earlier: Shift, later: Shift) -> Bool {
     and 0 < later - earlier < 3 * pattern.spacing
 }
 
-// Two kelly days that are closer than the spacing. The line is of the last change before the later.
+// Two kelly days that are closer than the spacing. The line is that of the last change up to the
+// later day, which is never a recall. A recall falls on a kelly day of the member's group, so that
+// group's next one is a whole spacing away, with none in between.
 pub data TooClose { line: Size, earlier: Shift, later: Shift }
 
 pub type Limit = rest | cap
@@ -225,7 +228,8 @@ pub data Overworked { line: Size, limit: Limit }
 
 pub fn Career.new(take history: History) -> Career {
   claim succeeds
-    == (history.keeps_spacing() and history.works_every_recall(shifts_to_sit_out(history)))
+    == (history.has_no_close_kelly_days()
+      and history.works_every_recall(shifts_to_sit_out(history)))
   claim if succeeds { result.history == history }
   claim if fails TooClose { earlier: one, later: other, .. } { history.are_too_close(one, other) }
 
@@ -238,7 +242,7 @@ pub fn Career.new(take history: History) -> Career {
   }
 
   prove every earlier: Shift, later: Shift { not history.are_too_close(earlier, later) } by {
-    settled_keeps_spacing(history, earlier, later)
+    settled_is_never_too_close(history, earlier, later)
   }
 
   // A recall has to be worked, so it's refused where any other shift would be a transition day.
@@ -399,7 +403,7 @@ pub proof fn kelly_days_are_never_too_close(
   earlier: Shift,
   later: Shift,
 ) {
-  require career.history.has_spacing(spacing) and earlier < later
+  require career.history.uses_spacing(spacing) and earlier < later
   require career.duty(earlier) is :kelly_day and career.duty(later) is :kelly_day
 
   claim later - earlier >= 3 * spacing

@@ -60,8 +60,8 @@ pub fn apply(members: [Member], entries: [Entry], first_shift: Date) -> List<Car
   }
 
   claim every spacing: Spacing {
-    if succeeds and all_have_spacing(members, entries, spacing) {
-      every career in result { career.history.has_spacing(spacing) }
+    if succeeds and all_use_spacing(members, entries, spacing) {
+      every career in result { career.history.uses_spacing(spacing) }
     }
   }
 
@@ -78,11 +78,11 @@ pub fn apply(members: [Member], entries: [Entry], first_shift: Date) -> List<Car
 
   prove careers.map(career => career.history) == histories
   prove every spacing: Spacing {
-    if all_have_spacing(members, entries, spacing) {
-      every history in histories { history.has_spacing(spacing) }
+    if all_use_spacing(members, entries, spacing) {
+      every history in histories { history.uses_spacing(spacing) }
     }
   } by {
-    histories_keep_spacing(histories, members, by_date(entries), spacing)
+    histories_use_spacing(histories, members, by_date(entries), spacing)
   }
 
   careers
@@ -110,15 +110,16 @@ pub spec fn has_no_second_change(entries: [Entry]) -> Bool {
   }
 }
 
-pub spec fn have_spacing(entries: [Entry], spacing: Spacing) -> Bool {
+pub spec fn entries_use_spacing(entries: [Entry], spacing: Spacing) -> Bool {
   every entry in entries { (entry.change.pattern()?.spacing else spacing) == spacing }
 }
 
-spec fn all_have_spacing(members: [Member], entries: [Entry], spacing: Spacing) -> Bool {
-  have_spacing(entries, spacing) and every member in members { member.pattern.spacing == spacing }
+spec fn all_use_spacing(members: [Member], entries: [Entry], spacing: Spacing) -> Bool {
+  entries_use_spacing(entries, spacing)
+    and every member in members { member.pattern.spacing == spacing }
 }
 
-proof fn histories_keep_spacing(
+proof fn histories_use_spacing(
   histories: [History],
   members: [Member],
   entries: [Entry],
@@ -126,8 +127,8 @@ proof fn histories_keep_spacing(
 ) {
   require are_histories_of(histories, members, entries)
 
-  claim if all_have_spacing(members, entries, spacing) {
-    every history in histories { history.has_spacing(spacing) }
+  claim if all_use_spacing(members, entries, spacing) {
+    every history in histories { history.uses_spacing(spacing) }
   }
 }
 
@@ -199,7 +200,7 @@ pub fn parse(text: Str, first_shift: Date, spacing: Spacing) -> List<Entry> {
   }
 
   claim if succeeds {
-    have_spacing(result, spacing) and has_no_second_change(result)
+    entries_use_spacing(result, spacing) and has_no_second_change(result)
   }
 
   read_entries(text, first_shift, spacing) catch e {
@@ -218,7 +219,7 @@ fn read_entries(text: Str, first_shift: Date, spacing: Spacing) -> List<Entry> {
   spec file_rows = roster.filled_rows(csv.without_bom(text, true))
   claim if succeeds { 1 + result.size == file_rows.size }
   claim if succeeds {
-    have_spacing(result, spacing) and has_no_second_change(result)
+    entries_use_spacing(result, spacing) and has_no_second_change(result)
   }
 
   var rows = csv.reader(text, ',')

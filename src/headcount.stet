@@ -1,6 +1,9 @@
 // The sizes of the kelly groups, which are kept up to date as members change.
 import ./rotation { Group, Pattern, Platoon, Shift, Spacing }
 
+// Three platoons have nine kelly groups each at the widest spacing.
+const max_groups = 27
+
 pub data GroupSize { platoon: Platoon, group: Group, size: Size }
 
 // The largest and smallest kelly groups on a shift when they differ by more than one member.
@@ -28,15 +31,16 @@ pub spec fn GroupSize.is_true_of(self, patterns: [Pattern?]) -> Bool {
 }
 
 pub spec fn GroupSize.is_largest_of(self, patterns: [Pattern?]) -> Bool {
-  @is_true_of(patterns) and every turn: Shift { count_off(patterns, turn) <= @size }
+  @is_true_of(patterns) and every turn: Shift { group_size(patterns, turn) <= @size }
 }
 
-// Before any recalls, every shift has the same number off on kelly days, give or take one.
+// The kelly groups are the same size, give or take one.
 pub spec fn is_even(patterns: [Pattern?]) -> Bool {
-  every one: Shift, other: Shift { count_off(patterns, one) <= count_off(patterns, other) + 1 }
+  every one: Shift, other: Shift { group_size(patterns, one) <= group_size(patterns, other) + 1 }
 }
 
-pub spec fn count_off(patterns: [Pattern?], shift: Shift) -> Int {
+// The size of the group whose kelly day this shift is. It counts any members who are recalled.
+pub spec fn group_size(patterns: [Pattern?], shift: Shift) -> Int {
   patterns.count(one => one is some(pattern) and pattern.duty(shift) is :kelly_day)
 }
 
@@ -44,12 +48,12 @@ pub spec fn count_off(patterns: [Pattern?], shift: Shift) -> Int {
 pub type Headcount {
   pub readonly patterns: List<Pattern?>,
   pub readonly spacing: Spacing,
-  sizes: [Int; 27],
+  sizes: [Int; max_groups],
 }
-  claim every day in 0..27 { @sizes[day] == count_first_off(@patterns, day) }
+  claim every day in 0..max_groups { @sizes[day] == count_with_first_kelly_day(@patterns, day) }
   claim every one in @patterns { (one?.spacing else @spacing) == @spacing }
 
-spec fn count_first_off(patterns: [Pattern?], day: Int) -> Int {
+spec fn count_with_first_kelly_day(patterns: [Pattern?], day: Int) -> Int {
   patterns.count(one => one is some(pattern) and pattern.first_kelly_day() == day)
 }
 
@@ -57,7 +61,7 @@ spec fn count_first_off(patterns: [Pattern?], day: Int) -> Int {
 pub fn Headcount.new(people: Size, spacing: Spacing) -> Headcount {
   claim result.patterns.size == people and result.spacing == spacing
 
-  Headcount { patterns: List.filled(people, none), spacing, sizes: [0; 27] }
+  Headcount { patterns: List.filled(people, none), spacing, sizes: [0; max_groups] }
 }
 
 pub fn Headcount.place(edit self, person: Size, pattern: Pattern?) {
@@ -87,8 +91,8 @@ pub fn Headcount.check(self, shift: Shift) {
 
 // Returns none if the shift still has enough off when this many of its group are recalled.
 pub fn Headcount.too_few_off(self, shift: Shift, recalled: Size) -> TooFewOff? {
-  spec left = count_off(@patterns, shift) - recalled
-  claim (result is none) == every turn: Shift { count_off(@patterns, turn) <= left + 1 }
+  spec left = group_size(@patterns, shift) - recalled
+  claim (result is none) == every turn: Shift { group_size(@patterns, turn) <= left + 1 }
   claim if result is some(found) {
     found.shift == shift and found.off == left and found.largest.is_largest_of(@patterns)
   }
@@ -101,9 +105,9 @@ pub fn Headcount.too_few_off(self, shift: Shift, recalled: Size) -> TooFewOff? {
 // Returns the largest group and the smallest.
 fn Headcount.extremes(self) -> (GroupSize, GroupSize) {
   claim result.0.is_largest_of(@patterns) and result.1.is_true_of(@patterns)
-  claim every turn: Shift { result.1.size <= count_off(@patterns, turn) }
-  claim any turn: Shift { result.0.size == count_off(@patterns, turn) }
-  claim any turn: Shift { result.1.size == count_off(@patterns, turn) }
+  claim every turn: Shift { result.1.size <= group_size(@patterns, turn) }
+  claim any turn: Shift { result.0.size == group_size(@patterns, turn) }
+  claim any turn: Shift { result.1.size == group_size(@patterns, turn) }
 
   // Each group has one kelly day in the first cycle, and every later cycle repeats that one.
   var fullest: Shift = 0, emptiest: Shift = 0
@@ -115,14 +119,15 @@ fn Headcount.extremes(self) -> (GroupSize, GroupSize) {
     if @sizes[day] < @sizes[emptiest] { emptiest = day }
   }
 
-  prove every day: Shift { count_off(@patterns, day) == @sizes[day % (3 * @spacing)] }
+  prove every day: Shift { group_size(@patterns, day) == @sizes[day % (3 * @spacing)] }
 
-  prove count_off(@patterns, fullest) == @sizes[fullest]
-  prove count_off(@patterns, emptiest) == @sizes[emptiest]
-  (@group_off(fullest), @group_off(emptiest))
+  prove group_size(@patterns, fullest) == @sizes[fullest]
+  prove group_size(@patterns, emptiest) == @sizes[emptiest]
+  (@sized_group(fullest), @sized_group(emptiest))
 }
 
-fn Headcount.group_off(self, day: Shift) -> GroupSize {
+// Returns the group whose first kelly day this is.
+fn Headcount.sized_group(self, day: Shift) -> GroupSize {
   require day < 3 * @spacing
 
   claim result.is_true_of(@patterns) and result.size == @sizes[day]

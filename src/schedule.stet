@@ -8,7 +8,7 @@ pub data Member { name: Text, pattern: Pattern }
 
 // Within a kelly group, members are listed in the order of their careers here.
 pub type Schedule { pub readonly careers: List<Career>, pub readonly spacing: Spacing }
-  claim every career in @careers { career.history.has_spacing(@spacing) }
+  claim every career in @careers { career.history.uses_spacing(@spacing) }
   claim is_always_even(@careers)
   claim every date: Shift { has_even_number_off(@careers, date) }
 
@@ -21,7 +21,7 @@ spec fn is_always_even(careers: [Career]) -> Bool {
 spec fn has_even_number_off(careers: [Career], date: Shift) -> Bool {
   opaque
   every turn: Shift {
-    -1 <= headcount.count_off(standing(careers, date), turn) - number_off(careers, date) <= 1
+    -1 <= headcount.group_size(standing(careers, date), turn) - number_off(careers, date) <= 1
   }
 }
 
@@ -34,7 +34,7 @@ spec fn standing(careers: [Career], date: Shift) -> List<Pattern?> {
 }
 
 pub fn Schedule.new(careers: [Career], spacing: Spacing) -> Schedule {
-  proved require every career in careers { career.history.has_spacing(spacing) }
+  proved require every career in careers { career.history.uses_spacing(spacing) }
 
   claim succeeds
     == (is_always_even(careers) and every date: Shift { has_even_number_off(careers, date) })
@@ -170,7 +170,7 @@ spec fn number_recalled(careers: [Career], date: Shift) -> Int {
 
 proof fn only_recalls_alter_the_number_off(careers: [Career], date: Shift) {
   spec groups = standing(careers, date)
-  spec off = headcount.count_off(groups, date) - number_recalled(careers, date)
+  spec off = headcount.group_size(groups, date) - number_recalled(careers, date)
   claim number_off(careers, date) == off
   claim if headcount.is_even(groups) and number_recalled(careers, date) == 0 {
     has_even_number_off(careers, date)
@@ -178,7 +178,7 @@ proof fn only_recalls_alter_the_number_off(careers: [Career], date: Shift) {
 
   claim if headcount.is_even(groups) {
     has_even_number_off(careers, date)
-      == every turn: Shift { headcount.count_off(groups, turn) <= off + 1 }
+      == every turn: Shift { headcount.group_size(groups, turn) <= off + 1 }
   }
 }
 
@@ -266,7 +266,7 @@ pub fn Schedule.first_places(self, shifts: [Shift]) -> List<Place> {
 
 pub fn Schedule.members_off(self, shift: Shift) -> Size {
   claim result
-    == headcount.count_off(standing(@careers, shift), shift)
+    == headcount.group_size(standing(@careers, shift), shift)
       - @careers.count(career => career.history.is_recalled(shift))
 
   @careers.count(career => career.duty(shift) is :kelly_day)
@@ -297,7 +297,7 @@ pub proof fn only_one_of_a_largest_group_is_recalled(plan: Schedule, date: Shift
 
   spec groups = standing(plan.careers, date)
   claim number_recalled(plan.careers, date) == 1
-  claim headcount.count_off(groups, turn) <= headcount.count_off(groups, date)
+  claim headcount.group_size(groups, turn) <= headcount.group_size(groups, date)
 
   only_recalls_alter_the_number_off(plan.careers, date)
 }

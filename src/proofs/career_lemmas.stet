@@ -17,7 +17,7 @@ pub proof fn only_a_change_alters_the_group(history: History, earlier: Shift, la
   }
 }
 
-proof fn settled_keeps_spacing(history: History, earlier: Shift, later: Shift) {
+proof fn settled_is_never_too_close(history: History, earlier: Shift, later: Shift) {
   claim if is_settled(history.changes, later) { not history.are_too_close(earlier, later) }
 
   // Two days that close have the same group, and one group's kelly days keep the spacing.
