@@ -3,13 +3,13 @@
 import random
 import time { Date }
 import ./changes
-import ./headcount { TooFewOff, Uneven }
 import ./model { Change, Department }
 import ./read_back {
   MonthPage, Printed, Row, Table, day, letters, number, short_date, weekday_name,
 }
 import ./roster
 import ./rotation { Group, Spacing }
+import ./schedule { TooFewOff, Uneven }
 
 // All that the scheduler gives the program.
 data Request { roster: List<Row>, spacing: Spacing, first_shift: Date, start: Date }

@@ -6,23 +6,7 @@ const max_groups = 27
 
 pub data GroupSize { platoon: Platoon, group: Group, size: Size }
 
-// The largest and smallest kelly groups on a shift when they differ by more than one member.
-pub data Uneven { shift: Shift, largest: GroupSize, smallest: GroupSize }
-
-pub fn Uneven.message(self) -> Text {
-  sizes = "{@largest.text()}, but {@smallest.text()}"
-  "kelly groups may differ in size by one at most: {sizes}"
-}
-
-// A shift whose recalls leave the number off on kelly more than one below the largest group's size.
-pub data TooFewOff { shift: Shift, off: Int, largest: GroupSize }
-
-pub fn TooFewOff.message(self) -> Text {
-  numbers = "recalls leave {@off} off, but {@largest.text()}"
-  "the number off on kelly may be one below the largest group at most: {numbers}"
-}
-
-fn GroupSize.text(self) -> Text { "platoon {@platoon.letter}'s group {@group} has {@size}" }
+pub fn GroupSize.text(self) -> Text { "platoon {@platoon.letter}'s group {@group} has {@size}" }
 
 pub spec fn GroupSize.is_true_of(self, patterns: [Pattern?]) -> Bool {
   @size == patterns.count(one => {
@@ -31,7 +15,15 @@ pub spec fn GroupSize.is_true_of(self, patterns: [Pattern?]) -> Bool {
 }
 
 pub spec fn GroupSize.is_largest_of(self, patterns: [Pattern?]) -> Bool {
-  @is_true_of(patterns) and every turn: Shift { group_size(patterns, turn) <= @size }
+  @is_true_of(patterns)
+    and (any turn: Shift { group_size(patterns, turn) == @size })
+    and every turn: Shift { group_size(patterns, turn) <= @size }
+}
+
+pub spec fn GroupSize.is_smallest_of(self, patterns: [Pattern?]) -> Bool {
+  @is_true_of(patterns)
+    and (any turn: Shift { group_size(patterns, turn) == @size })
+    and every turn: Shift { group_size(patterns, turn) >= @size }
 }
 
 // The kelly groups are the same size, give or take one.
@@ -75,39 +67,16 @@ pub fn Headcount.place(edit self, person: Size, pattern: Pattern?) {
   @patterns[person] = pattern
 }
 
-// The shift is the one that a refusal names.
-pub fn Headcount.check(self, shift: Shift) {
-  claim succeeds == is_even(@patterns)
-  claim if fails Uneven { shift: named, largest: large, smallest: small } {
-    named == shift
-      and large.is_true_of(@patterns)
-      and small.is_true_of(@patterns)
-      and large.size > small.size + 1
-  }
+// Returns the size of the group whose kelly day this shift is.
+pub fn Headcount.size_on(self, shift: Shift) -> Int {
+  claim result == group_size(@patterns, shift)
 
-  (largest, smallest) = @extremes()
-  if largest.size > smallest.size + 1 { fail Uneven { shift, largest, smallest } }
-}
-
-// Returns none if the shift still has enough off when this many of its group are recalled.
-pub fn Headcount.too_few_off(self, shift: Shift, recalled: Size) -> TooFewOff? {
-  spec left = group_size(@patterns, shift) - recalled
-  claim (result is none) == every turn: Shift { group_size(@patterns, turn) <= left + 1 }
-  claim if result is some(found) {
-    found.shift == shift and found.off == left and found.largest.is_largest_of(@patterns)
-  }
-
-  (largest, _) = @extremes()
-  off = @sizes[shift % (rotation.platoon_count * @spacing)] - recalled
-  if off < largest.size - 1 { TooFewOff { shift, off, largest } } else { none }
+  @sizes[shift % (rotation.platoon_count * @spacing)]
 }
 
 // Returns the largest group and the smallest.
-fn Headcount.extremes(self) -> (GroupSize, GroupSize) {
-  claim result.0.is_largest_of(@patterns) and result.1.is_true_of(@patterns)
-  claim every turn: Shift { result.1.size <= group_size(@patterns, turn) }
-  claim any turn: Shift { result.0.size == group_size(@patterns, turn) }
-  claim any turn: Shift { result.1.size == group_size(@patterns, turn) }
+pub fn Headcount.extremes(self) -> (GroupSize, GroupSize) {
+  claim result.0.is_largest_of(@patterns) and result.1.is_smallest_of(@patterns)
 
   // Each group has one kelly day in the first cycle, and every later cycle repeats that one.
   var fullest: Shift = 0, emptiest: Shift = 0

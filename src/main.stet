@@ -7,10 +7,9 @@ import time { Date }
 import user
 import ./calendar
 import ./changes { Entry }
-import ./headcount { TooFewOff, Uneven }
 import ./roster
 import ./rotation { Spacing }
-import ./schedule { Schedule }
+import ./schedule { Schedule, TooFewOff, Uneven }
 import ./year { Year }
 
 // Places the kelly days in a 24-on-48-off rotation, and shows the year's calendar in your pager.

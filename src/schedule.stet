@@ -1,7 +1,10 @@
 // A whole department's rotation, which exists only if its kelly days are spread evenly.
-import ./career { Career, only_a_change_alters_the_group }
-import ./headcount { Headcount, TooFewOff, Uneven }
+part proofs/schedule_lemmas
+
+import ./career { Career }
+import ./headcount { GroupSize }
 import ./rotation { Pattern, Platoon, Shift, Spacing }
+import ./tally { Tally, are_tallies_of, is_quiet, number_off, number_recalled, standing }
 
 // A row of the roster.
 pub data Member { name: Text, pattern: Pattern }
@@ -25,107 +28,27 @@ spec fn has_even_number_off(careers: [Career], date: Shift) -> Bool {
   }
 }
 
-spec fn number_off(careers: [Career], date: Shift) -> Int {
-  careers.count(career => career.duty(date) is :kelly_day)
+// The largest and smallest kelly groups on a shift when they differ by more than one member.
+pub data Uneven { shift: Shift, largest: GroupSize, smallest: GroupSize }
+
+pub fn Uneven.message(self) -> Text {
+  sizes = "{@largest.text()}, but {@smallest.text()}"
+  "kelly groups may differ in size by one at most: {sizes}"
 }
 
-spec fn standing(careers: [Career], date: Shift) -> List<Pattern?> {
-  careers.map(career => career.history.pattern_on(date))
+// A shift whose recalls leave the number off on kelly more than one below the largest group's size.
+pub data TooFewOff { shift: Shift, off: Int, largest: GroupSize }
+
+pub fn TooFewOff.message(self) -> Text {
+  numbers = "recalls leave {@off} off, but {@largest.text()}"
+  "the number off on kelly may be one below the largest group at most: {numbers}"
 }
 
-pub fn Schedule.new(careers: [Career], spacing: Spacing) -> Schedule {
-  proved require every career in careers { career.history.uses_spacing(spacing) }
-
-  claim succeeds
-    == (is_always_even(careers) and every date: Shift { has_even_number_off(careers, date) })
-  claim if succeeds { result.careers == careers and result.spacing == spacing }
-
-  // A refusal sends the scheduler to two groups that really are too far apart on that date.
-  claim if fails Uneven { shift: date, largest: large, smallest: small } {
-    large.is_true_of(standing(careers, date))
-      and small.is_true_of(standing(careers, date))
-      and large.size > small.size + 1
-  }
-
-  // Recalls are only blamed if the groups are even on every date, and then at the first bad one.
-  claim if fails TooFewOff(found) {
-    is_always_even(careers) and is_first_with_too_few(found, careers)
-  }
-
-  recalls = recalls_by_shift(careers)
-  placed_on = people_to_place(careers)
-  last = placed_on.keys().max() else 0
-  prove every shift: Shift {
-    if placed_on.has(shift) { shift <= last }
-  }
-
-  prove every person, career in careers {
-    every change in career.history.changes {
-      is_listed(placed_on, change.shift, person) and change.shift <= last
-    }
-  }
-
-  var count = Headcount.new(careers.size, spacing), too_few: TooFewOff? = none
-  for shift in 0..last + 1 {
-    invariant count.patterns.size == careers.size and count.spacing == spacing
-    invariant if shift > 0 { count.patterns == standing(careers, shift - 1) }
-    invariant every date in 0..shift { headcount.is_even(standing(careers, date)) }
-    invariant if too_few is some(found) {
-      is_first_with_too_few(found, careers)
-    } else {
-      every date in 0..shift { has_even_number_off(careers, date) }
-    }
-
-    prove every person, career in careers {
-      is_listed(placed_on, shift, person)
-        or count.patterns[person] == career.history.pattern_on(shift)
-    } by {
-      if shift > 0 {
-        only_a_change_alters_the_group(careers[person].history, shift - 1, shift)
-      }
-    }
-
-    people = placed_on.get(shift) else {
-      prove count.patterns == standing(careers, shift)
-      prove number_recalled(careers, shift) == 0
-      proof only_recalls_alter_the_number_off(careers, shift)
-      continue
-    }
-
-    for at, person in people {
-      invariant count.patterns.size == careers.size and count.spacing == spacing
-      invariant every other, career in careers {
-        people[at..].has(other) or count.patterns[other] == career.history.pattern_on(shift)
-      }
-
-      count.place(person, careers[person].history.pattern_on(shift))
-    }
-
-    prove count.patterns == standing(careers, shift)
-    count.check(shift)
-    proof only_recalls_alter_the_number_off(careers, shift)
-
-    // This refusal waits until the end, since uneven groups on a later date come ahead of it.
-    if too_few is none and recalls.get(shift) is some(recalled) {
-      too_few = count.too_few_off(shift, recalled)
-    }
-  }
-
-  prove every date: Shift {
-    if date > last { standing(careers, date) == standing(careers, last) }
-  } by {
-    groups_stay_after_the_last_change(careers, last, date)
-  }
-
-  if too_few is some(found) { fail found }
-  prove every date: Shift {
-    if date > last { has_even_number_off(careers, date) }
-  } by {
-    prove number_recalled(careers, date) == 0
-    only_recalls_alter_the_number_off(careers, date)
-  }
-
-  Schedule { careers, spacing }
+// A refusal sends the scheduler to two groups that really are too far apart on that date.
+spec fn Uneven.is_true_of(self, careers: [Career]) -> Bool {
+  @largest.is_true_of(standing(careers, @shift))
+    and @smallest.is_true_of(standing(careers, @shift))
+    and @largest.size > @smallest.size + 1
 }
 
 spec fn is_first_with_too_few(found: TooFewOff, careers: [Career]) -> Bool {
@@ -136,96 +59,58 @@ spec fn is_first_with_too_few(found: TooFewOff, careers: [Career]) -> Bool {
     and every date in 0..found.shift { has_even_number_off(careers, date) }
 }
 
-// Counts the members who are recalled, for each shift that has any.
-fn recalls_by_shift(careers: [Career]) -> Map<Shift, Size> {
-  claim every shift: Shift {
-    (result.get(shift) else 0) == number_recalled(careers, shift)
+pub fn Schedule.new(careers: [Career], spacing: Spacing) -> Schedule {
+  proved require every career in careers { career.history.uses_spacing(spacing) }
+
+  claim succeeds
+    == (is_always_even(careers) and every date: Shift { has_even_number_off(careers, date) })
+  claim if succeeds { result.careers == careers and result.spacing == spacing }
+  claim if fails Uneven(found) { found.is_true_of(careers) }
+
+  // Recalls are only blamed if the groups are even on every date, and then at the first bad one.
+  claim if fails TooFewOff(found) {
+    is_always_even(careers) and is_first_with_too_few(found, careers)
   }
 
-  var recalls = Map<Shift, Size>()
-  for person, career in careers {
-    invariant every shift: Shift {
-      (recalls.get(shift) else 0) == number_recalled(careers[..person], shift)
-    }
-
-    for at, change in career.history.changes {
-      invariant every shift: Shift {
-        (recalls.get(shift) else 0)
-          == number_recalled(careers[..person], shift)
-            + Int(any made in career.history.changes[..at] {
-              made.shift == shift and made.action is :recall
-            })
-      }
-
-      if change.action is :recall { recalls.get_or_insert(change.shift, 0) += 1 }
-    }
-  }
-
-  recalls
+  tallies = tally.tally_changes(careers, spacing)
+  check_groups_are_even(tallies, proof_only(careers))
+  check_enough_are_off(tallies, proof_only(careers))
+  Schedule { careers, spacing }
 }
 
-spec fn number_recalled(careers: [Career], date: Shift) -> Int {
-  careers.count(career => career.history.is_recalled(date))
-}
+// No group may have two members more than another.
+fn check_groups_are_even(tallies: [Tally], careers: ProofOnly<[Career]>) {
+  proved require are_tallies_of(tallies, careers)
 
-proof fn only_recalls_alter_the_number_off(careers: [Career], date: Shift) {
-  spec groups = standing(careers, date)
-  spec off = headcount.group_size(groups, date) - number_recalled(careers, date)
-  claim number_off(careers, date) == off
-  claim if headcount.is_even(groups) and number_recalled(careers, date) == 0 {
-    has_even_number_off(careers, date)
+  claim succeeds == is_always_even(careers)
+  claim if fails Uneven(found) { found.is_true_of(careers) }
+
+  for Tally { shift, largest, smallest, .. } in tallies {
+    if largest.size > smallest.size + 1 { fail Uneven { shift, largest, smallest } }
   }
 
-  claim if headcount.is_even(groups) {
-    has_even_number_off(careers, date)
-      == every turn: Shift { headcount.group_size(groups, turn) <= off + 1 }
+  prove every date: Shift { headcount.is_even(standing(careers, date)) } by {
+    quiet_dates_stay_even(careers, date)
   }
 }
 
-// Lists everyone under the first shift, and then under each shift on which they have a change.
-fn people_to_place(careers: [Career]) -> Map<Shift, List<Size>> {
-  claim lists_all(result, careers)
-  claim every _, listed in result {
-    every person in listed { person < careers.size }
+// Recalls may not leave a shift with two fewer off than the largest group has members.
+fn check_enough_are_off(tallies: [Tally], careers: ProofOnly<[Career]>) {
+  proved require are_tallies_of(tallies, careers) and is_always_even(careers)
+
+  claim succeeds == every date: Shift { has_even_number_off(careers, date) }
+  claim if fails TooFewOff(found) { is_first_with_too_few(found, careers) }
+
+  prove every date: Shift {
+    if is_quiet(careers, date) { has_even_number_off(careers, date) }
+  } by {
+    quiet_dates_have_enough_off(careers, date)
   }
 
-  var people = Map<Shift, List<Size>>()
-  for person, career in careers {
-    invariant lists_all(people, careers[..person])
-    invariant every _, listed in people {
-      every one in listed { one < careers.size }
-    }
-
-    people.get_or_insert(0, []).push(person)
-    for at, change in career.history.changes {
-      invariant lists_all(people, careers[..person]) and is_listed(people, 0, person)
-      invariant every made in career.history.changes[..at] { is_listed(people, made.shift, person) }
-      invariant every _, listed in people {
-        every one in listed { one < careers.size }
-      }
-
-      people.get_or_insert(change.shift, []).push(person)
-    }
+  for at, Tally { shift, largest, off, .. } in tallies {
+    proof largest_group_decides(tallies[at], careers)
+    if off < largest.size - 1 { fail TooFewOff { shift, off, largest } }
   }
-
-  people
-}
-
-spec fn lists_all(people: Map<Shift, List<Size>>, careers: [Career]) -> Bool {
-  every person, career in careers {
-    is_listed(people, 0, person)
-      and every change in career.history.changes { is_listed(people, change.shift, person) }
-  }
-}
-
-spec fn is_listed(people: Map<Shift, List<Size>>, shift: Shift, person: Int) -> Bool {
-  people.get(shift) is some(listed) and any one in listed { one == person }
-}
-
-proof fn groups_stay_after_the_last_change(careers: [Career], last: Shift, date: Shift) {
-  require every career in careers, change in career.history.changes { change.shift <= last }
-
-  claim if date > last { standing(careers, date) == standing(careers, last) }
 }
 
 pub fn Schedule.spacing_days(self) -> Int { rotation.platoon_count * @spacing }
@@ -299,5 +184,5 @@ pub proof fn only_one_of_a_largest_group_is_recalled(plan: Schedule, date: Shift
   claim number_recalled(plan.careers, date) == 1
   claim headcount.group_size(groups, turn) <= headcount.group_size(groups, date)
 
-  only_recalls_alter_the_number_off(plan.careers, date)
+  tally.only_recalls_alter_the_number_off(plan.careers, date)
 }

@@ -1,5 +1,4 @@
 import ./career { Action, Change, History }
-import ./headcount { GroupSize, Uneven }
 
 // Makes a roster from the sizes of each platoon's groups, whose number is the spacing.
 // Each change has its member's number, its shift and what happens.

@@ -11,8 +11,9 @@ spec fn is_settled(changes: [Change], shift: Shift) -> Bool {
 }
 
 pub proof fn only_a_change_alters_the_group(history: History, earlier: Shift, later: Shift) {
-  claim if earlier <= later
-      and every change in history.changes { not earlier < change.shift <= later } {
+  claim if earlier <= later and every change in history.changes {
+    change.action is :recall or not earlier < change.shift <= later
+  } {
     history.pattern_on(earlier) == history.pattern_on(later)
   }
 }
