@@ -10,6 +10,7 @@ import ./read_back {
 import ./roster
 import ./rotation { Group, Spacing }
 import ./schedule { TooFewOff, Uneven }
+import ./sheet
 
 // All that the scheduler gives the program.
 data Request { roster: List<Row>, spacing: Spacing, first_shift: Date, start: Date }
@@ -229,7 +230,7 @@ test "the printed calendar keeps every rule" (
   rows = even_roster(spacing, smallest, larger, seed)
   request = Request { roster: rows, spacing, first_shift, start }
   if rows.is_empty() {
-    expect print(request) fails roster.Invalid { problem: :no_members, .. }
+    expect print(request) fails sheet.Invalid { reason: "the header has no members below it", .. }
   } else {
     check_calendar(request)
   }
@@ -279,10 +280,9 @@ fn schedule_of(department: Department) -> Schedule {
 fn refusal_of(department: Department) -> Text? {
   _ = schedule_of(department) catch e {
     return match e {
-      changes.Invalid(invalid) => invalid.message()
+      sheet.Invalid(invalid) => invalid.message()
       Uneven(uneven) => "uneven on {uneven.shift}"
       TooFewOff { shift, off, largest } => "{off} off on {shift}, against {largest.size}"
-      else => panic("the roster is good")
     }
   }
 

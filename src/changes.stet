@@ -3,15 +3,15 @@
 import csv
 import time { Date }
 import ./career { Action, Career, Change, History, Overworked, TooClose }
-import ./roster { as_seen, name_key }
+import ./roster { name_key }
 import ./rotation { Spacing }
 import ./schedule { Member }
+import ./sheet { Invalid, as_seen }
 
 // A change, and whose it is.
 pub data Entry { name: Text, change: Change }
 
-pub type Problem =
-  | against_roster_rules(roster.Problem)
+type Problem =
   | bad_date
   | before_first_shift
   | bad_action
@@ -22,30 +22,26 @@ pub type Problem =
   | too_close(earlier: Date?, later: Date?)
   | overworked(career.Limit)
 
-pub data Invalid { line: Size, problem: Problem }
-
-data Row { date: Text, name: Text, change: Text, platoon: Text, kelly_group: Text }
-
-pub fn Invalid.message(self) -> Text {
-  reason = match @problem {
-    :against_roster_rules(problem) => return roster.Invalid { line: @line, problem }.message()
-    :bad_date => "the date must be a real one, written like 2027-03-03"
-    :before_first_shift => "the date is before the first shift"
-    :bad_action => "the change must be join, move, leave or recall"
-    :leave_with_group => "a leave can't have a platoon or a kelly group"
-    :recall_with_group => "a recall can't have a platoon or a kelly group"
-    :second_change(first_line) => "this member already has a change that day, on line {first_line}"
-    :misfit(:already_member) => "this person is already a member on that date"
-    :misfit(:not_member) => "this person isn't a member on that date"
-    :misfit(:same_group) => "this member is already in that platoon and kelly group"
-    :misfit(:not_kelly_day) => "that date isn't one of this member's kelly days"
-    :overworked(:rest) => "this recall would leave the member under 48 hours off"
-    :overworked(:cap) => "this recall would put the member over 204 hours in the work period"
-    :too_close(earlier, later) =>
-      "kelly days on {date_text(earlier)} and {date_text(later)} would be closer than the spacing"
+Problem is Shown {
+  fn text(self) -> Text {
+    match self {
+      :bad_date => "the date must be a real one, written like 2027-03-03"
+      :before_first_shift => "the date is before the first shift"
+      :bad_action => "the change must be join, move, leave or recall"
+      :leave_with_group => "a leave can't have a platoon or a kelly group"
+      :recall_with_group => "a recall can't have a platoon or a kelly group"
+      :second_change(first_line) =>
+        "this member already has a change that day, on line {first_line}"
+      :misfit(:already_member) => "this person is already a member on that date"
+      :misfit(:not_member) => "this person isn't a member on that date"
+      :misfit(:same_group) => "this member is already in that platoon and kelly group"
+      :misfit(:not_kelly_day) => "that date isn't one of this member's kelly days"
+      :overworked(:rest) => "this recall would leave the member under 48 hours off"
+      :overworked(:cap) => "this recall would put the member over 204 hours in the work period"
+      :too_close(earlier, later) =>
+        "kelly days on {date_text(earlier)} and {date_text(later)} would be closer than the spacing"
+    }
   }
-
-  "line {@line}: {reason}"
 }
 
 // A change late in the year 9999 can lead to a kelly day that has no date.
@@ -68,11 +64,11 @@ pub fn apply(members: [Member], entries: [Entry], first_shift: Date) -> List<Car
   histories = histories_of(members, by_date(entries))
   careers = histories.map(history => Career.new(history)) catch e {
     fail match e {
-      TooClose { line, earlier, later } => Invalid {
+      TooClose { line, earlier, later } => Invalid.at(
         line,
-        problem: :too_close(first_shift.plus_days(earlier), first_shift.plus_days(later)),
-      }
-      Overworked { line, limit } => Invalid { line, problem: :overworked(limit) }
+        Problem.too_close(first_shift.plus_days(earlier), first_shift.plus_days(later)),
+      )
+      Overworked { line, limit } => Invalid.at(line, Problem.overworked(limit))
     }
   }
 
@@ -184,9 +180,7 @@ fn histories_of(members: [Member], entries: [Entry]) -> List<History> {
     invariant every entry in entries[..at] { histories.has(name_key(entry.name)) }
 
     edit history = histories.get_or_insert(name_key(name), History.new(name, none))
-    history.add(change) catch misfit {
-      fail Invalid { line: change.line, problem: :misfit(misfit) }
-    }
+    history.add(change) catch misfit { fail Invalid.at(change.line, Problem.misfit(misfit)) }
   }
 
   histories.values()
@@ -195,72 +189,28 @@ fn histories_of(members: [Member], entries: [Entry]) -> List<History> {
 // Returns the changes in the file's order.
 pub fn parse(text: Str, first_shift: Date, spacing: Spacing) -> List<Entry> {
   // The first row is the header, and no other is lost unless it's blank.
-  claim if succeeds {
-    1 + result.size == roster.filled_rows(csv.without_bom(text, true)).size
-  }
-
-  claim if succeeds {
-    entries_use_spacing(result, spacing) and has_no_second_change(result)
-  }
-
-  read_entries(text, first_shift, spacing) catch e {
-    fail match e {
-      Invalid(invalid) => invalid
-      roster.Invalid(bad) => Invalid { line: bad.line, problem: :against_roster_rules(bad.problem) }
-      csv.ParseError(bad) => Invalid {
-        line: bad.line,
-        problem: :against_roster_rules(:not_csv(bad.kind)),
-      }
-    }
-  }
-}
-
-fn read_entries(text: Str, first_shift: Date, spacing: Spacing) -> List<Entry> {
-  spec file_rows = roster.filled_rows(csv.without_bom(text, true))
+  spec file_rows = sheet.filled_rows(csv.without_bom(text, true))
   claim if succeeds { 1 + result.size == file_rows.size }
   claim if succeeds {
     entries_use_spacing(result, spacing) and has_no_second_change(result)
   }
 
-  var rows = csv.reader(text, ',')
-  header = roster.read_header(edit rows)
-  date_at = roster.find_column(header, "date", rows.line)
-  name_at = roster.find_column(header, "name", rows.line)
-  change_at = roster.find_column(header, "change", rows.line)
-  platoon_at = roster.find_column(header, "platoon", rows.line)
-  group_at = roster.find_column(header, "kelly_group", rows.line)
-
+  var rows = sheet.open(text, ["date", "name", "change", "platoon", "kelly_group"])
   var entries = List<Entry>(), line_of_change = Map<(Text, Int), Size>()
-  while roster.next_filled_row(edit rows) {
-    invariant roster.is_plain_csv(rows)
-    invariant 1 + entries.size + roster.filled_rows(rows.remaining()).size == file_rows.size
+  while rows.next() is some(row) {
+    invariant 1 + entries.size + rows.remaining().size == file_rows.size
     invariant has_no_second_change(entries)
     invariant every seen in entries {
       line_of_change.has((name_key(seen.name), Int(seen.change.shift)))
     }
 
-    line = rows.line
-    cells = rows.row
-    roster.check_shape(cells, header.size, line)
-    row = Row {
-      date: cells[date_at],
-      name: cells[name_at],
-      change: cells[change_at],
-      platoon: cells[platoon_at],
-      kelly_group: cells[group_at],
-    }
-
-    entry = row.entry(line, first_shift, spacing) catch e {
-      fail match e {
-        Problem(problem) => Invalid { line, problem }
-        roster.Problem(problem) => Invalid { line, problem: :against_roster_rules(problem) }
-      }
-    }
+    line = row.line
+    entry = read_entry(row, first_shift, spacing) catch problem { fail Invalid.at(line, problem) }
 
     // Changes come in any order, so nothing says which of a day's two would be first.
     key = (name_key(entry.name), Int(entry.change.shift))
     if line_of_change.get(key) is some(first_line) {
-      fail Invalid { line, problem: :second_change(first_line) }
+      fail Invalid.at(line, Problem.second_change(first_line))
     }
 
     line_of_change[key] = line
@@ -270,25 +220,29 @@ fn read_entries(text: Str, first_shift: Date, spacing: Spacing) -> List<Entry> {
   entries
 }
 
-fn Row.entry(self, line: Size, first_shift: Date, spacing: Spacing) -> Entry {
-  date = Date.parse(as_seen(@date)) else fail Problem.bad_date
+fn read_entry(row: sheet.Row<5>, first_shift: Date, spacing: Spacing) -> Entry {
+  [date_cell, name_cell, kind, platoon, group] = row.cells
+  date = Date.parse(as_seen(date_cell)) else fail Problem.bad_date
   shift = time.days_between(first_shift, date)
   if shift < 0 { fail Problem.before_first_shift }
-  Entry { name: roster.read_name(@name), change: Change { shift, action: @action(spacing), line } }
+
+  name = roster.read_name(name_cell)
+  action = read_action(kind, platoon, group, spacing)
+  Entry { name, change: Change { shift, action, line: row.line } }
 }
 
-fn Row.action(self, spacing: Spacing) -> Action {
-  match as_seen(@change).lower_ascii() {
-    "join" => :join(roster.read_pattern(@platoon, @kelly_group, spacing))
-    "move" => :move(roster.read_pattern(@platoon, @kelly_group, spacing))
-    "leave" if @has_no_group() => :leave
+fn read_action(kind: Str, platoon: Str, group: Str, spacing: Spacing) -> Action {
+  match as_seen(kind).lower_ascii() {
+    "join" => :join(roster.read_pattern(platoon, group, spacing))
+    "move" => :move(roster.read_pattern(platoon, group, spacing))
+    "leave" if are_blank(platoon, group) => :leave
     "leave" => fail Problem.leave_with_group
-    "recall" if @has_no_group() => :recall
+    "recall" if are_blank(platoon, group) => :recall
     "recall" => fail Problem.recall_with_group
     else => fail Problem.bad_action
   }
 }
 
-fn Row.has_no_group(self) -> Bool {
-  as_seen(@platoon).is_empty() and as_seen(@kelly_group).is_empty()
+fn are_blank(platoon: Str, group: Str) -> Bool {
+  as_seen(platoon).is_empty() and as_seen(group).is_empty()
 }

@@ -72,11 +72,8 @@ test "a date has to be a real one, in one form" {
 }
 
 test "a row of changes needs the header's width, and can't be joined to another" {
-  expect parse("{header}2027-03-03,Bo,leave{each("", ",,,")}\n", new_year, 9) fails Invalid {
-    line: 2,
-    problem: :against_roster_rules(:not_csv(:wrong_cell_count)),
-  }
-
+  expect refusal("{header}2027-03-03,Bo,leave{each("", ",,,")}\n")
+    == "line 2: a row has a different number of cells than the header"
   expect refusal("{header}2027-03-03,Bo,move,\",1\n2027-03-03,Cy,move,\",2\n")
     == "line 2: a stray quote or a ditto mark may have joined rows"
 }
@@ -101,7 +98,7 @@ fn applied(rows: Str) -> List<Career> {
 }
 
 fn refusal_to_apply(rows: Str) -> Text {
-  _ = applied(rows) catch Invalid(e) { return e.message() }
+  _ = applied(rows) catch e { return e.message() }
   "accepted"
 }
 

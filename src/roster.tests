@@ -1,5 +1,6 @@
 import random
 import unicode
+import ./rotation { Group }
 
 const header = "name,platoon,kelly_group\n"
 
@@ -69,10 +70,8 @@ test "a bad row is refused with its line" {
   expect refusal("{header}\u{200b},A,1\n") == "line 2: the name is blank"
   expect refusal("{header}Ann,D,1\n") == "line 2: the platoon must be A, B or C"
   expect refusal("{header}\"Ann,A,1\n") == "line 2: a quote isn't closed"
-  expect parse("{header}{each("Ann,A", "Ann,A,1,2")}\n", 9) fails Invalid {
-    line: 2,
-    problem: :not_csv(:wrong_cell_count),
-  }
+  expect refusal("{header}{each("Ann,A", "Ann,A,1,2")}\n")
+    == "line 2: a row has a different number of cells than the header"
 }
 
 test "a name needs a letter or a digit that shows" {
