@@ -1,11 +1,10 @@
-// Reads the changes, a CSV file with a row for each join, move, leave or recall, and applies
-// them.
+// Reads the changes, a CSV file with a row for each join, move, leave or recall, and applies them.
 import csv
 import time { Date }
 import ./career { Action, Career, Change, History, Overworked, TooClose }
-import ./roster { name_key }
+import ./names { name_key, read_name }
+import ./roster { Member }
 import ./rotation { Spacing }
-import ./schedule { Member }
 import ./sheet { Invalid, as_seen }
 
 // A change, and whose it is.
@@ -226,7 +225,7 @@ fn read_entry(row: sheet.Row<5>, first_shift: Date, spacing: Spacing) -> Entry {
   shift = time.days_between(first_shift, date)
   if shift < 0 { fail Problem.before_first_shift }
 
-  name = roster.read_name(name_cell)
+  name = read_name(name_cell)
   action = read_action(kind, platoon, group, spacing)
   Entry { name, change: Change { shift, action, line: row.line } }
 }

@@ -1,26 +1,18 @@
 // Reads the roster, a CSV file with a row for each member.
 import csv
-import unicode
+import ./names { name_key, read_name }
 import ./rotation { Pattern, Platoon, Spacing }
-import ./schedule { Member }
 import ./sheet { Cells, Invalid, as_seen, cell_under, one_spaced, text_of }
 
-pub type Problem =
-  | no_members
-  | blank_name
-  | unprintable_name
-  | letterless_name
-  | repeated_name(first_line: Size)
-  | bad_platoon
-  | bad_group(Spacing)
+// A row of the roster.
+pub data Member { name: Text, pattern: Pattern }
+
+pub type Problem = no_members | repeated_name(first_line: Size) | bad_platoon | bad_group(Spacing)
 
 pub Problem is Shown {
   fn text(self) -> Text {
     match self {
       :no_members => "the header has no members below it"
-      :blank_name => "the name is blank"
-      :unprintable_name => "the name has a control character in it"
-      :letterless_name => "the name has no letter or digit in it"
       :repeated_name(first_line) => "this name is already on line {first_line}"
       :bad_platoon => "the platoon must be A, B or C"
       :bad_group(spacing) => "the kelly group must be from 1 to {spacing}, which is the spacing"
@@ -46,7 +38,6 @@ pub fn parse(text: Str, spacing: Spacing) -> List<Member> {
       and rows.remaining() == file_rows[1 + members.size..]
 
     member = read_member(cells, spacing) catch problem { fail Invalid.at(line, problem) }
-
     prove is_own_row(member, file_rows[1 + members.size], file_rows[0])
 
     // Someone who's listed twice could work two platoons' shifts, far over the cap.
@@ -101,41 +92,10 @@ fn read_member(cells: [Text; 3], spacing: Spacing) -> Member {
   Member { name: read_name(name), pattern: read_pattern(platoon, group, spacing) }
 }
 
-pub fn read_name(cell: Str) -> Text {
-  // A name keeps its invisible characters, since some scripts need them to join letters.
-  name = one_spaced(cell)
-  if name.is_blank() { fail Problem.blank_name }
-  if name.char_list().any(c => c.is_unsafe_to_print()) { fail Problem.unprintable_name }
-  if not as_seen(name).char_list().any(is_letter_or_digit) { fail Problem.letterless_name }
-  name
-}
-
+// The changes name a platoon and a kelly group in the same way.
 pub fn read_pattern(platoon_cell: Str, group_cell: Str, spacing: Spacing) -> Pattern {
   platoon = Platoon.from_name(as_seen(platoon_cell).lower_ascii()) else fail Problem.bad_platoon
   number = as_seen(group_cell).to_int() else fail Problem.bad_group(spacing)
   if not 1 <= number <= spacing { fail Problem.bad_group(spacing) }
   Pattern { platoon, group: number, spacing }
-}
-
-// Two spellings of one name have the same key, however they're spaced or punctuated.
-pub fn name_key(name: Str) -> Text {
-  var letters = ""
-  for c in as_seen(name).chars {
-    if tells_names_apart(c) { letters.push_char(c) }
-  }
-
-  // Turkish pairs I with ı and İ with i, which Unicode's default rules don't.
-  unicode.name_key(letters).replace("ı", "i").replace("i\u{307}", "i")
-}
-
-// Only letters, their accents and numbers do.
-fn tells_names_apart(c: Char) -> Bool {
-  is_letter_or_digit(c) or unicode.category(c).label[0] == 'M'
-}
-
-// An accent or other combining mark is neither.
-fn is_letter_or_digit(c: Char) -> Bool {
-  // Unicode counts these as letters, but people type them for an apostrophe, as in Kaʻaihue.
-  if c is '\u{2b9}'..='\u{2bf}' { return false }
-  unicode.category(c).label[0] is 'L' | 'N'
 }

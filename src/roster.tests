@@ -1,5 +1,6 @@
 import random
 import unicode
+import ./names
 import ./rotation { Group }
 
 const header = "name,platoon,kelly_group\n"
@@ -139,7 +140,7 @@ test "no punctuation, symbol, space or format character makes a second member" {
 }
 
 fn is_a_name(cell: Str) -> Bool {
-  _ = read_name(cell) catch _ { return false }
+  _ = names.read_name(cell) catch _ { return false }
   true
 }
 

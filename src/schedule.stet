@@ -6,9 +6,6 @@ import ./headcount { GroupSize }
 import ./rotation { Pattern, Platoon, Shift, Spacing }
 import ./tally { Tally, are_tallies_of, is_quiet, number_off, number_recalled, standing }
 
-// A row of the roster.
-pub data Member { name: Text, pattern: Pattern }
-
 // Within a kelly group, members are listed in the order of their careers here.
 pub type Schedule { pub readonly careers: List<Career>, pub readonly spacing: Spacing }
   claim every career in @careers { career.history.uses_spacing(@spacing) }
