@@ -2,15 +2,12 @@
 // They use none of the rotation's own arithmetic.
 import random
 import time { Date }
-import ./changes
 import ./model { Change, Department }
 import ./read_back {
   MonthPage, Printed, Row, Table, day, letters, number, short_date, weekday_name,
 }
-import ./roster
 import ./rotation { Group, Spacing }
-import ./schedule { TooFewOff, Uneven }
-import ./sheet
+import ./year { Year }
 
 // All that the scheduler gives the program.
 data Request { roster: List<Row>, spacing: Spacing, first_shift: Date, start: Date }
@@ -33,13 +30,19 @@ fn even_roster(spacing: Spacing, smallest: Int, larger: [List<Group>], seed: Int
   rows
 }
 
-fn print(request: Request) -> Text {
-  rows = request.roster.map(row => "{row.name},{letters[row.platoon]},{row.group}\n")
-  members = roster.parse("name,platoon,kelly_group\n{rows.join("")}", request.spacing)
-  plan = Schedule.new(changes.apply(members, [], request.first_shift), request.spacing)
+fn roster_text(rows: [Row]) -> Text {
+  lines = rows.map(row => "{row.name},{letters[row.platoon]},{row.group}\n")
+  "name,platoon,kelly_group\n{lines.join("")}"
+}
+
+fn print(plan: Plan) -> Text {
   var output = List<u8>()
-  write(plan, Year.new(request.first_shift, request.start), false, page => output.extend(page))
+  write(plan, page => output.extend(page))
   output.into_text() else panic("the calendar is text")
+}
+
+fn Request.plan(self) -> Plan {
+  Plan.new(roster_text(@roster), none, @spacing, Year.new(@first_shift, @start))
 }
 
 fn Request.platoon_on(self, date: Date) -> Int { time.days_between(@first_shift, date) % 3 }
@@ -193,7 +196,7 @@ fn check_member_pages(request: Request, printed: Printed, pages: Str) {
 }
 
 fn check_calendar(request: Request) {
-  text = print(request)
+  text = print(request.plan())
   (introduction, some(rest)) = text.cut_text("A bar divides periods.\n\n") else {
     panic("the calendar begins with its key")
   }
@@ -230,7 +233,8 @@ test "the printed calendar keeps every rule" (
   rows = even_roster(spacing, smallest, larger, seed)
   request = Request { roster: rows, spacing, first_shift, start }
   if rows.is_empty() {
-    expect print(request) fails sheet.Invalid { reason: "the header has no members below it", .. }
+    expect request.plan() fails :bad_roster(invalid)
+      and invalid.reason == "the header has no members below it"
   } else {
     check_calendar(request)
   }
@@ -262,27 +266,26 @@ test "the first and last years that there are keep the rules" {
   check_calendar(Request { roster: rows, spacing: 8, first_shift: day("0000-01-01"), start })
 }
 
-fn schedule_of(department: Department) -> Schedule {
-  spacing = Spacing(department.spacing)
-  rows = department.roster.map(row => "{row.name},{letters[row.platoon]},{row.group}\n")
-  members = roster.parse("name,platoon,kelly_group\n{rows.join("")}", spacing)
-  var text = "date,name,change,platoon,kelly_group\n"
+// The calendar's year begins this many days after the first shift.
+fn plan_of(department: Department, days_later: Int = 0) -> Plan {
+  var changes = "date,name,change,platoon,kelly_group\n"
   for Change { day: shift, name, kind, group } in department.changes {
-    text.add(
-      "{department.date(shift)},{name},{kind},{group.first_bytes(1)},{group.last_bytes(1)}\n"
-    )
+    cells = "{name},{kind},{group.first_bytes(1)},{group.last_bytes(1)}"
+    changes.add("{department.date(shift)},{cells}\n")
   }
 
-  entries = changes.parse(text, department.first_shift, spacing)
-  Schedule.new(changes.apply(members, entries, department.first_shift), spacing)
+  dates = Year.new(department.first_shift, department.date(days_later))
+  Plan.new(roster_text(department.roster), changes, Spacing(department.spacing), dates)
 }
 
+// Words the program's refusal as the model does.
 fn refusal_of(department: Department) -> Text? {
-  _ = schedule_of(department) catch e {
-    return match e {
-      sheet.Invalid(invalid) => invalid.message()
-      Uneven(uneven) => "uneven on {uneven.shift}"
-      TooFewOff { shift, off, largest } => "{off} off on {shift}, against {largest.size}"
+  _ = plan_of(department) catch plan.Refusal(refusal) {
+    return match refusal {
+      :bad_changes(invalid) => invalid.message()
+      :uneven_after_changes(_, uneven) => "uneven on {uneven.shift}"
+      :too_few_off(_, few) => "{few.off} off on {few.shift}, against {few.largest.size}"
+      else => panic("the roster is good")
     }
   }
 
@@ -370,10 +373,7 @@ fn check_against_model(
     edit rng,
   )
 
-  var output = List<u8>()
-  dates = Year.new(first_shift, department.date(days_later))
-  write(schedule_of(department), dates, true, page => output.extend(page))
-  text = output.into_text() else panic("the calendar is text")
+  text = print(plan_of(department, days_later))
   expect not text.contains(" \n")
 
   (months, some(pages)) = text.cut_text("\nMember by member\n================\n") else {

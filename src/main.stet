@@ -6,10 +6,8 @@ import system
 import time { Date }
 import user
 import ./calendar
-import ./changes { Entry }
-import ./roster
+import ./plan { Plan }
 import ./rotation { Spacing }
-import ./schedule { Schedule, TooFewOff, Uneven }
 import ./year { Year }
 
 // Places the kelly days in a 24-on-48-off rotation, and shows the year's calendar in your pager.
@@ -42,21 +40,6 @@ fn report(exit_code: u8, message: Str) -> u8 {
   io.report(exit_code, "kelly: {system.unquoted_line(message)}")
 }
 
-fn blame_changes(reason: Str) -> Text { "the changes are at fault: {reason}" }
-
-// There are no entries without --changes.
-fn uneven_message(uneven: Uneven, entries: List<Entry>?, dates: Year) -> Text {
-  given = entries else return uneven.message()
-  date = dates.date(uneven.shift)
-
-  // A recall leaves every group as it was, so it's never to blame.
-  if given.any(entry => entry.change.shift == uneven.shift and entry.change.action is not :recall) {
-    blame_changes("on {date}, {uneven.message()}")
-  } else {
-    "the roster is uneven on {date}, before any changes: {uneven.message()}"
-  }
-}
-
 fn main() -> u8 {
   options = cli.read<Options>("kelly") catch e { return cli.report(e) }
   if repeats_changes() {
@@ -67,32 +50,16 @@ fn main() -> u8 {
     return cli.report(cli.invalid("kelly", e.message))
   }
 
-  text = io.read_text(options.roster.path()) catch e { return report(2, "{e}") }
-  changes_text = if options.changes is some(file) {
-    some(io.read_text(file.path()) catch e { return report(2, "{e}") })
-  } else {
-    none
+  roster_text = io.read_text(options.roster.path()) catch e { return report(2, "{e}") }
+  changes_text = options.changes.map(file => io.read_text(file.path())) catch e {
+    return report(2, "{e}")
   }
 
-  members = roster.parse(text, options.spacing) catch e { return report(1, e.message()) }
-  entries = changes_text.map(
-    csv => changes.parse(csv, dates.first_shift, options.spacing)
-  ) catch e {
-    return report(1, blame_changes(e.message()))
+  plan = Plan.new(roster_text, changes_text, options.spacing, dates) catch e {
+    return report(1, e.message())
   }
 
-  careers = changes.apply(members, entries else [], dates.first_shift) catch e {
-    return report(1, blame_changes(e.message()))
-  }
-
-  plan = Schedule.new(careers, options.spacing) catch e {
-    return report(1, match e {
-      Uneven(uneven) => uneven_message(uneven, entries, dates)
-      TooFewOff(few) => blame_changes("on {dates.date(few.shift)}, {few.message()}")
-    })
-  }
-
-  user.any_pager(add => calendar.write(plan, dates, entries is not none, add)) catch e {
+  user.any_pager(add => calendar.write(plan, add)) catch e {
     return report(3, "couldn't show the calendar: {e}")
   }
 

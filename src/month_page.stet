@@ -1,30 +1,31 @@
 // The calendar's page for one month.
 import unicode
 import ./layout
+import ./plan { Plan }
 import ./rotation { Duty, Platoon, Shift }
-import ./schedule { Place, Schedule }
-import ./year { Month, Year }
+import ./schedule { Place }
+import ./year { Month }
 
-pub fn render(plan: Schedule, dates: Year, month: Month, has_changes: Bool) -> Text {
+pub fn render(plan: Plan, month: Month) -> Text {
   var page = layout.heading(layout.format_date("%B %Y", month.name.first_day()))
   for period in month.periods {
-    page.add("Work period {layout.period_name(period)}: {layout.period_dates(dates, period)}\n")
+    span = layout.period_dates(plan.dates, period)
+    page.add("Work period {layout.period_name(period)}: {span}\n")
   }
 
-  page.add(wall_calendar(plan, dates, month))
-  for platoon in Platoon.all {
-    page.add(platoon_table(plan, dates, month, platoon, has_changes))
-  }
+  page.add(wall_calendar(plan, month))
+  for platoon in Platoon.all { page.add(platoon_table(plan, month, platoon)) }
 
   page
 }
 
 // Has a row for each week, and gives each day's platoon and the kelly group that's off.
-fn wall_calendar(plan: Schedule, dates: Year, month: Month) -> Text {
+fn wall_calendar(plan: Plan, month: Month) -> Text {
+  Plan { schedule, dates, .. } = plan
   days_since_sunday = dates.date(month.shifts[0]).weekday() % 7
   var cells: List<Text> = List.filled(days_since_sunday, "")
   for shift in month.shifts {
-    crew = "{rotation.platoon_on(shift).letter}{rotation.group_off(shift, plan.spacing)}"
+    crew = "{rotation.platoon_on(shift).letter}{rotation.group_off(shift, schedule.spacing)}"
     cells.push("{dates.date(shift).day} {crew}".pad_start(6))
   }
 
@@ -35,15 +36,10 @@ fn wall_calendar(plan: Schedule, dates: Year, month: Month) -> Text {
 
 // Has a row for each member and group, and a column for each of the platoon's shifts. A platoon can
 // have no shift when the calendar has only a day or two of the month, and then it has no rows.
-fn platoon_table(
-  plan: Schedule,
-  dates: Year,
-  month: Month,
-  platoon: Platoon,
-  has_changes: Bool,
-) -> Text {
+fn platoon_table(plan: Plan, month: Month, platoon: Platoon) -> Text {
+  Plan { schedule, dates, .. } = plan
   shifts = month.shifts.filter(shift => rotation.platoon_on(shift) == platoon)
-  places = plan.places_in(platoon, shifts)
+  places = schedule.places_in(platoon, shifts)
   if places.is_empty() { return "" }
 
   no_hours: List<Text> = List.filled(month.periods.size, "")
@@ -63,10 +59,10 @@ fn platoon_table(
     rows.push(row(career.history.name, "{pattern.group}", hours, duties))
   }
 
-  counts = day_cells(shifts, shift => "{plan.members_off(shift)}")
+  counts = day_cells(shifts, shift => "{schedule.members_off(shift)}")
   rows.push(row("Off on kelly", "", no_hours, counts))
-  if has_changes {
-    on_duty = day_cells(shifts, shift => "{plan.members_on_duty(shift)}")
+  if plan.has_changes_file {
+    on_duty = day_cells(shifts, shift => "{schedule.members_on_duty(shift)}")
     rows.push(row("On duty", "", no_hours, on_duty))
   }
 

@@ -1,15 +1,13 @@
 import time { Date }
-import ./changes
-import ./roster
+import ./year { Year }
 
 const members = "name,platoon,kelly_group\nBo Chen,A,3\nAnn Lee,A,1\nCy Diaz,C,7\n"
 
-fn first_page(first_shift: Str, changed: Str = "") -> Text {
+fn first_page(first_shift: Str, changed: Str? = none) -> Text {
   first = Date.parse(first_shift) else panic("that's a date")
-  dates = Year.new(first, first)
-  entries = changes.parse("date,name,change,platoon,kelly_group\n{changed}", first, 7)
-  careers = changes.apply(roster.parse(members, 7), entries, first)
-  render(Schedule.new(careers, 7), dates, dates.months()[0], has_changes: not entries.is_empty())
+  changes = changed.map(rows => "date,name,change,platoon,kelly_group\n{rows}")
+  plan = Plan.new(members, changes, 7, Year.new(first, first))
+  render(plan, plan.dates.months()[0])
 }
 
 test "a month has each member's hours, shifts and kelly days" {

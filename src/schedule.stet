@@ -167,19 +167,19 @@ pub fn Schedule.members_on_duty(self, shift: Shift) -> Size {
 }
 
 // Whoever is recalled, shifts with the same groups have the same number off, give or take one.
-pub proof fn shifts_have_the_same_number_off(plan: Schedule, one: Shift, other: Shift) {
-  require standing(plan.careers, one) == standing(plan.careers, other)
+pub proof fn shifts_have_the_same_number_off(schedule: Schedule, one: Shift, other: Shift) {
+  require standing(schedule.careers, one) == standing(schedule.careers, other)
 
-  claim plan.members_off(one) <= plan.members_off(other) + 1
+  claim schedule.members_off(one) <= schedule.members_off(other) + 1
 }
 
 // This is what the rule costs the scheduler.
-pub proof fn only_one_of_a_largest_group_is_recalled(plan: Schedule, date: Shift, turn: Shift) {
-  require number_recalled(plan.careers, date) > 0
+pub proof fn only_one_of_a_largest_group_is_recalled(schedule: Schedule, date: Shift, turn: Shift) {
+  require number_recalled(schedule.careers, date) > 0
 
-  spec groups = standing(plan.careers, date)
-  claim number_recalled(plan.careers, date) == 1
+  spec groups = standing(schedule.careers, date)
+  claim number_recalled(schedule.careers, date) == 1
   claim headcount.group_size(groups, turn) <= headcount.group_size(groups, date)
 
-  tally.only_recalls_alter_the_number_off(plan.careers, date)
+  tally.only_recalls_alter_the_number_off(schedule.careers, date)
 }
