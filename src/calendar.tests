@@ -2,10 +2,9 @@
 // They use none of the rotation's own arithmetic.
 import random
 import time { Date }
+import ./helpers { day }
 import ./model { Change, Department }
-import ./read_back {
-  MonthPage, Printed, Row, Table, day, letters, number, short_date, weekday_name,
-}
+import ./read_back { MonthPage, Printed, Row, Table, letters, number, short_date, weekday_name }
 import ./rotation { Group, Spacing }
 import ./year { Year }
 

@@ -1,6 +1,5 @@
+import ./helpers { at, draw_days }
 import ./rotation { Group, Platoon }
-
-fn at(platoon: Platoon, group: Group) -> Pattern { Pattern { platoon, group, spacing: 9 } }
 
 // The changes' lines count from 2, as they would below a header.
 fn career(start: Pattern?, changes: [(Int, Action)]) -> Career {
@@ -9,19 +8,8 @@ fn career(start: Pattern?, changes: [(Int, Action)]) -> Career {
   Career.new(history)
 }
 
-// Draws some days, with W for work, K for a kelly day and T for a transition day.
 fn Career.drawn(self, from: Shift, until: Shift) -> Text {
-  var drawing = ""
-  for shift in from..until {
-    drawing.add(match @duty(shift) {
-      :working => "W"
-      :kelly_day => "K"
-      :transition_day => "T"
-      :off => "."
-    })
-  }
-
-  drawing
+  draw_days(from, until, shift => @duty(shift))
 }
 
 test "a change takes effect as its shift begins" {

@@ -1,9 +1,7 @@
-import ./rotation { Group, Pattern, Platoon }
+import ./helpers { at }
 
 const header = "date,name,change,platoon,kelly_group\n"
 const new_year = Date { year: 2027, month: 1, day: 1 }
-
-fn at(platoon: Platoon, group: Group) -> Pattern { Pattern { platoon, group, spacing: 9 } }
 
 fn refusal(text: Str, spacing: Spacing = 9) -> Text {
   _ = parse(text, new_year, spacing) catch e { return e.message() }

@@ -1,5 +1,5 @@
-import time { Date }
 import ./career { Action, Career, Change, History }
+import ./helpers { day }
 import ./rotation { Pattern }
 
 const b1 = Pattern { platoon: :b, group: 1, spacing: 7 }
@@ -7,7 +7,7 @@ const b1 = Pattern { platoon: :b, group: 1, spacing: 7 }
 fn ann() -> Career { Career.new(History.new("Ann Lee", b1)) }
 
 fn year_2027() -> Year {
-  first = Date { year: 2027, month: 1, day: 1 }
+  first = day("2027-01-01")
   Year.new(first, first)
 }
 
@@ -54,7 +54,7 @@ test "below a member's table come their changes and transition days on the calen
 
   for (shift, action) in changes { history.add(Change { shift, action, line: 2 }) }
   career = Career.new(history)
-  dates = Year.new(Date { year: 2027, month: 1, day: 1 }, Date { year: 2027, month: 1, day: 28 })
+  dates = Year.new(day("2027-01-01"), day("2027-01-28"))
   expect render(Place { career, pattern: c1 }, dates).ends_with("""
     P15     2028-01-14 to 2028-02-09       6    144  Sun Jan 16, Sun Feb 6
     2027-01-28 leave

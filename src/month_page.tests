@@ -1,10 +1,10 @@
-import time { Date }
+import ./helpers { day }
 import ./year { Year }
 
 const members = "name,platoon,kelly_group\nBo Chen,A,3\nAnn Lee,A,1\nCy Diaz,C,7\n"
 
 fn first_page(first_shift: Str, changed: Str? = none) -> Text {
-  first = Date.parse(first_shift) else panic("that's a date")
+  first = day(first_shift)
   changes = changed.map(rows => "date,name,change,platoon,kelly_group\n{rows}")
   plan = Plan.new(members, changes, 7, Year.new(first, first))
   render(plan, plan.dates.months()[0])

@@ -1,5 +1,6 @@
 // Reads the months' pages back from their text, for the tests in calendar.tests.
 import time { Date, YearMonth }
+import ./helpers { day }
 
 pub const letters = ["A", "B", "C"]
 const weekday_names = ["Mon", "Tue", "Wed", "Thu", "Fri", "Sat", "Sun"]
@@ -35,8 +36,6 @@ pub data Printed {
 }
 
 pub fn number(word: Str) -> Int { word.to_int() else panic("that's a number") }
-
-pub fn day(word: Str) -> Date { Date.parse(word) else panic("that's a date") }
 
 fn day_in(month: YearMonth, word: Str) -> Date {
   Date.of(month.year, month.month, number(word)) else panic("that's a date")

@@ -1,4 +1,4 @@
-fn day(text: Str) -> Date { Date.parse(text) else panic("that's a date") }
+import ./helpers { day }
 
 fn span(year: Year) -> Text {
   shifts = year.shifts()
