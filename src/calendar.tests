@@ -1,9 +1,8 @@
-// These tests read the printed calendar back, as a firefighter would, and hold it to the rules.
-// They use none of the rotation's own arithmetic.
+// These tests read a calendar with no changes back, as a firefighter would, and hold it to the
+// rules. They use none of the rotation's own arithmetic. For changes, see drawn_changes.tests.
 import random
 import time { Date }
 import ./helpers { day }
-import ./model { Change, Department }
 import ./read_back { MonthPage, Printed, Row, Table, letters, number, short_date, weekday_name }
 import ./rotation { Group, Spacing }
 import ./year { Year }
@@ -15,7 +14,12 @@ fn days_after(date: Date, days: Int) -> Date { date.plus_days(days) else panic("
 
 // Gives every kelly group the smallest size, and then one more member to the groups that are listed
 // for each platoon. The seed shuffles the rows.
-fn even_roster(spacing: Spacing, smallest: Int, larger: [List<Group>], seed: Int = 0) -> List<Row> {
+pub fn even_roster(
+  spacing: Spacing,
+  smallest: Int,
+  larger: [List<Group>],
+  seed: Int = 0,
+) -> List<Row> {
   var rows = List<Row>()
   for platoon in 0..3 {
     for group in 1..=spacing {
@@ -29,12 +33,12 @@ fn even_roster(spacing: Spacing, smallest: Int, larger: [List<Group>], seed: Int
   rows
 }
 
-fn roster_text(rows: [Row]) -> Text {
+pub fn roster_text(rows: [Row]) -> Text {
   lines = rows.map(row => "{row.name},{letters[row.platoon]},{row.group}\n")
   "name,platoon,kelly_group\n{lines.join("")}"
 }
 
-fn print(plan: Plan) -> Text {
+pub fn print(plan: Plan) -> Text {
   var output = List<u8>()
   write(plan, page => output.extend(page))
   output.into_text() else panic("the calendar is text")
@@ -263,210 +267,4 @@ test "the first and last years that there are keep the rules" {
   rows = even_roster(8, 0, [[1], [8], [3]])
   start = day(each("0000-01-01", "9998-12-01"))
   check_calendar(Request { roster: rows, spacing: 8, first_shift: day("0000-01-01"), start })
-}
-
-// The calendar's year begins this many days after the first shift.
-fn plan_of(department: Department, days_later: Int = 0) -> Plan {
-  var changes = "date,name,change,platoon,kelly_group\n"
-  for Change { day: shift, name, kind, group } in department.changes {
-    cells = "{name},{kind},{group.first_bytes(1)},{group.last_bytes(1)}"
-    changes.add("{department.date(shift)},{cells}\n")
-  }
-
-  dates = Year.new(department.first_shift, department.date(days_later))
-  Plan.new(roster_text(department.roster), changes, Spacing(department.spacing), dates)
-}
-
-// Words the program's refusal as the model does.
-fn refusal_of(department: Department) -> Text? {
-  _ = plan_of(department) catch plan.Refusal(refusal) {
-    return match refusal {
-      :bad_changes(invalid) => invalid.message()
-      :uneven_after_changes(_, uneven) => "uneven on {uneven.shift}"
-      :too_few_off(_, few) => "{few.off} off on {few.shift}, against {few.largest.size}"
-      else => panic("the roster is good")
-    }
-  }
-
-  none
-}
-
-// Returns a recall after this day, which is usually on the person's next kelly day.
-fn drawn_recall(department: Department, name: Str, after: Int, edit rng: random.Rng) -> Change {
-  group = department.group_of(name, after)
-  days = List.filled_by(3 * department.spacing, at => after + 1 + at)
-  kelly_day = days.first_where(day => department.group_off(day) == group)
-  chosen = if kelly_day is some(next) and rng.below(6) > 0 {
-    next
-  } else {
-    days[rng.below(days.size)]
-  }
-
-  Change { day: chosen, name, kind: "recall", group: "" }
-}
-
-// Tries changes by a few people, often only days apart, and keeps those that the model accepts. The
-// program has to agree about each. A date's changes are tried together, and land on any lines. A
-// recall is tried along with the changes before it, so that it can mend them or clash with them.
-fn with_drawn_changes(
-  take start: Department,
-  has_recalls: Bool,
-  edit rng: random.Rng,
-) -> Department {
-  names: List<Text> = ["member0", "member1", "new0", "new1"]
-  var department = start, today = rng.below(2)
-  while today < 560 {
-    var next = copy department
-    count = rng.below(3) + Int(not has_recalls)
-    for name in Set.of(List.filled_by(count, _ => names[rng.below(names.size)])) {
-      current = department.group_of(name, today)
-
-      // A recall can only come too soon after a shift if the new group's kelly day is at once.
-      is_off_tomorrow = has_recalls and rng.below(3) == 0
-      turn = if is_off_tomorrow { today + 1 } else { rng.below(3 * department.spacing) }
-      drawn = department.group_off(turn)
-      (kind, group) = if current.is_empty() {
-        ("join", drawn)
-      } else if drawn == current or rng.below(5) == 0 {
-        ("leave", "")
-      } else {
-        ("move", drawn)
-      }
-
-      next.changes.insert(rng.below(next.changes.size + 1), Change {
-        day: today,
-        name,
-        kind,
-        group,
-      })
-    }
-
-    if has_recalls and rng.below(3) > 0 {
-      recall = drawn_recall(next, names[rng.below(names.size)], today, edit rng)
-      today = recall.day
-      next.changes.insert(rng.below(next.changes.size + 1), recall)
-    }
-
-    refusal = next.refusal()
-    expect refusal_of(next) == refusal
-    if refusal is none { department = next }
-    today += 1 + rng.below(if rng.below(4) == 0 { 50 } else { 3 })
-  }
-
-  department
-}
-
-fn check_against_model(
-  spacing: Spacing,
-  smallest: Int,
-  days_later: Int,
-  seed: Int,
-  has_recalls: Bool = false,
-) {
-  first_shift = day("2027-01-01")
-  rows = even_roster(spacing, smallest, [[1], [2], []], seed)
-  var rng = random.new(seed)
-  department = with_drawn_changes(
-    Department { first_shift, spacing, roster: rows, changes: [] },
-    has_recalls,
-    edit rng,
-  )
-
-  text = print(plan_of(department, days_later))
-  expect not text.contains(" \n")
-
-  (months, some(pages)) = text.cut_text("\nMember by member\n================\n") else {
-    panic("the calendar goes member by member")
-  }
-
-  first = days_later / 27 * 27
-  days = List.filled_by((days_later + 365) / 27 * 27 + 27 - first, at => first + at)
-  table_rows = months.lines().filter(line => {
-    line.has('|') and not line.starts_with(" ") and not line.starts_with("Platoon")
-  })
-
-  expect table_rows.map(bare_words) == department.tables(days)
-  expect pages.lines().filter(line => not line.is_blank()).map(bare_words)
-    == department.member_pages(days)
-}
-
-fn bare_words(line: Str) -> Text { line.words().filter(word => word != "|").join(" ") }
-
-type DaysLater = Int where 0 <= it <= 180
-
-test "with drawn changes, the refusals and the calendar match a slow model's" (
-  spacing: Spacing,
-  is_staffed: Bool,
-  days_later: DaysLater,
-  seed: Int,
-) {
-  check_against_model(spacing, Int(is_staffed), days_later, seed)
-}
-
-test "at every spacing, the first year and a later one match the slow model" {
-  (spacing, days_later) = (Spacing(each(2..=9)), each(0, 100))
-  check_against_model(spacing, 0, days_later, seed: spacing + days_later)
-}
-
-test "with drawn recalls too, the refusals and the calendar match the slow model's" (
-  spacing: Spacing,
-  is_staffed: Bool,
-  days_later: DaysLater,
-  seed: Int,
-) {
-  check_against_model(spacing, Int(is_staffed), days_later, seed, has_recalls: true)
-}
-
-test "at every spacing, recalls match the slow model" {
-  (spacing, seed) = (Spacing(each(2..=9)), each(0..3))
-  check_against_model(spacing, 0, 0, seed: 10 * spacing + seed, has_recalls: true)
-}
-
-// Crowds recalls, leaves and joins onto three dates, and checks them only once they're all in. So a
-// shift can have several recalls, the groups can change under them, and several dates can be bad.
-fn with_crowded_dates(spacing: Spacing, seed: Int) -> Department {
-  var rng = random.new(seed)
-  larger = List.filled_by(3, _ => [Group(1), 2].filter(_ => rng.below(2) == 0))
-  rows = even_roster(spacing, 1 + rng.below(2), larger, seed)
-  var department = Department { first_shift: day("2027-01-01"), spacing, roster: rows, changes: [] }
-  var staying = copy rows, today = rng.below(2)
-  for _ in 0..3 {
-    var made = List<Change>()
-    if rng.below(3) == 0 {
-      name = staying.remove(rng.below(staying.size)).name
-      made.push(Change { day: today, name, kind: "leave", group: "" })
-    }
-
-    if rng.below(3) == 0 {
-      group = department.group_off(today + rng.below(2))
-      made.push(Change { day: today, name: "new{today}", kind: "join", group })
-    }
-
-    for Row { name, platoon, group } in staying {
-      if "{letters[platoon]}{group}" == department.group_off(today) and rng.below(3) == 0 {
-        made.push(Change { day: today, name, kind: "recall", group: "" })
-      }
-    }
-
-    for change in made {
-      department.changes.insert(rng.below(department.changes.size + 1), change)
-    }
-
-    today += 1 + rng.below(150)
-  }
-
-  department
-}
-
-test "with many changes on one date, the refusals match the slow model's" (
-  spacing: Spacing,
-  seed: Int,
-) {
-  department = with_crowded_dates(spacing, seed)
-  expect refusal_of(department) == department.refusal()
-}
-
-test "at narrow spacings, crowded dates are refused as the slow model refuses them" {
-  department = with_crowded_dates(Spacing(each(2, 3)), each(0..60))
-  expect refusal_of(department) == department.refusal()
 }

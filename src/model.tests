@@ -1,4 +1,4 @@
-// A slow model of a department with changes, for the tests in calendar.tests. It follows the
+// A slow model of a department with changes, for drawn_changes.tests. It follows the
 // scheduler's own words a day at a time, and uses none of the program's code.
 import time { Date }
 import ./read_back { Row, letters, short_date }
@@ -13,8 +13,8 @@ pub data Department { first_shift: Date, spacing: Int, roster: List<Row>, change
 // overwork is the refusal of their first recall that breaks the 48 hours or the cap.
 data Person { name: Text, groups: List<Text> = [], marks: List<Text> = [], overwork: Text? = none }
 
-// No test has a change or a calendar within a month of this day.
-const horizon = 620
+// The model works out the days before this one, so a test's changes have to end a month sooner.
+pub const horizon = 620
 
 pub fn Department.date(self, day: Int) -> Date {
   @first_shift.plus_days(day) else panic("that's a date")
