@@ -1,12 +1,10 @@
 #!/bin/sh
 # Runs the built program, $PROGRAM, on a roster larger than any real department's.
 set -eu
+. "$(dirname "$0")/helpers.sh"
 
-awk 'BEGIN {
-  print "name,platoon,kelly_group"
-  for (n = 0; n < 20000; n++) print "Member " n "," substr("ABC", n % 3 + 1, 1) "," int(n / 3) % 9 + 1
-}' > roster.csv
-"$PROGRAM" roster.csv --first-shift 2027-01-01 > calendar
+write_roster 20000
+run_kelly > calendar
 
 # Everyone has a page, with 8 shifts and 192 hours in each of 14 periods.
 test "$(grep -c '^Member .*, kelly group' calendar)" = 20000

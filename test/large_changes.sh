@@ -1,11 +1,9 @@
 #!/bin/sh
 # Runs the built program, $PROGRAM, on more changes than any real department has.
 set -eu
+. "$(dirname "$0")/helpers.sh"
 
-awk 'BEGIN {
-  print "name,platoon,kelly_group"
-  for (n = 0; n < 5400; n++) print "Member " n "," substr("ABC", n % 3 + 1, 1) "," int(n / 3) % 9 + 1
-}' > roster.csv
+write_roster 5400
 
 # A hire replaces each member, on one of 28 days in June. Then one more person joins or leaves on
 # the first of every month until the year 9999. The latest changes come first.
@@ -20,7 +18,7 @@ awk 'BEGIN {
     print date ",Member " n ",leave,,"
   }
 }' > changes.csv
-"$PROGRAM" roster.csv --first-shift 2027-01-01 --changes changes.csv > calendar
+run_kelly --changes changes.csv > calendar
 
 test "$(grep -c ', kelly group' calendar)" = 10800
 test "$(grep -c '^2027-06-.. leave$' calendar)" = 5400
@@ -32,8 +30,5 @@ test "$(grep '^On duty' calendar | grep -o '[0-9][0-9]*' | sort -u)" = 1600
 
 echo "The last of the changes is checked too."
 echo "9999-11-30,Another,join,A,1" >> changes.csv
-code=0
-"$PROGRAM" roster.csv --first-shift 2027-01-01 --changes changes.csv > calendar 2> error || code=$?
-test "$code" = 1
-test ! -s calendar
-grep -q "the changes are at fault: on 9999-11-30, .* group 1 has 202" error
+expect_refusal "the changes are at fault: on 9999-11-30, .* group 1 has 202" \
+  --changes changes.csv

@@ -1,6 +1,7 @@
 #!/bin/sh
 # Runs the built program, $PROGRAM, on one member with 200,000 recalls in a row.
 set -eu
+. "$(dirname "$0")/helpers.sh"
 
 printf 'name,platoon,kelly_group\nAnn Lee,A,1\n' > roster.csv
 
@@ -19,7 +20,7 @@ awk 'BEGIN {
     }
   }
 }' > changes.csv
-"$PROGRAM" roster.csv --first-shift 2027-01-01 --spacing 2 --changes changes.csv > calendar
+run_kelly --spacing 2 --changes changes.csv > calendar
 
 # Every other period ends with a kelly day, and the rest with a transition day.
 test "$(grep -c ' recall$' calendar)" = 56
@@ -31,16 +32,10 @@ last=$(tail -n 1 changes.csv | cut -d , -f 1)
 cp changes.csv uneven.csv
 for group in A,2 B,1 B,2 C,1 C,2; do echo "$last,Hire ${group%,*}${group#*,},join,$group"; done >> uneven.csv
 echo "$last,Another,join,C,2" >> uneven.csv
-code=0
-"$PROGRAM" roster.csv --first-shift 2027-01-01 --spacing 2 --changes uneven.csv > calendar 2> error || code=$?
-test "$code" = 1
-test ! -s calendar
-grep -q "on $last, .* recalls leave 0 off, but platoon C's group 2 has 2" error
+expect_refusal "on $last, .* recalls leave 0 off, but platoon C's group 2 has 2" \
+  --spacing 2 --changes uneven.csv
 
 echo "A recall that breaks the cap is refused, however far off it is."
 echo "5700-03-06,Ann Lee,recall,," >> changes.csv
-code=0
-"$PROGRAM" roster.csv --first-shift 2027-01-01 --spacing 2 --changes changes.csv > calendar 2> error || code=$?
-test "$code" = 1
-test ! -s calendar
-grep -q "line 200002: this recall would put the member over 204 hours" error
+expect_refusal "line 200002: this recall would put the member over 204 hours" \
+  --spacing 2 --changes changes.csv

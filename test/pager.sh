@@ -1,6 +1,7 @@
 #!/bin/sh
 # Runs the built program, $PROGRAM, on a real terminal with a real pager.
 set -eu
+. "$(dirname "$0")/helpers.sh"
 
 if ! script --version > /dev/null 2>&1; then
   echo "needs util-linux's script, to make a terminal" > "$SKIP_FILE"
@@ -8,10 +9,7 @@ if ! script --version > /dev/null 2>&1; then
 fi
 
 # This calendar is far larger than a pipe holds, so quitting early interrupts the program.
-awk 'BEGIN {
-  print "name,platoon,kelly_group"
-  for (n = 0; n < 540; n++) print "Member " n "," substr("ABC", n % 3 + 1, 1) "," int(n / 3) % 9 + 1
-}' > roster.csv
+write_roster 540
 
 run_with_pager() {
   PAGER=$1 TERM=xterm script -qec '"$PROGRAM" roster.csv --first-shift 2027-01-01' /dev/null \
