@@ -178,7 +178,15 @@ fn histories_of(members: [Member], entries: [Entry]) -> List<History> {
     invariant every key, history in histories { history.changes == changes_of(key, entries[..at]) }
     invariant every entry in entries[..at] { histories.has(name_key(entry.name)) }
 
-    edit history = histories.get_or_insert(name_key(name), History.new(name, none))
+    // Only this person's changes grow, and a newcomer had none.
+    prove every key: Text {
+      changes_of(key, entries[..at + 1])
+        == changes_of(key, entries[..at]) + if key == name_key(name) { [change] } else { [] }
+    }
+
+    prove histories.has(name_key(name)) or changes_of(name_key(name), entries[..at]).is_empty()
+
+    edit history = histories.get_or_insert_by(name_key(name), () => History.new(name, none))
     history.add(change) catch misfit { fail Invalid.at(change.line, Problem.misfit(misfit)) }
   }
 
@@ -196,13 +204,14 @@ pub fn parse(text: Str, first_shift: Date, spacing: Spacing) -> List<Entry> {
 
   var rows = sheet.open(text, ["date", "name", "change", "platoon", "kelly_group"])
   var entries = List<Entry>(), line_of_change = Map<(Text, Int), Size>()
-  while rows.next() is some(row) {
+  while rows.next() {
     invariant 1 + entries.size + rows.remaining().size == file_rows.size
     invariant has_no_second_change(entries)
     invariant every seen in entries {
       line_of_change.has((name_key(seen.name), Int(seen.change.shift)))
     }
 
+    row = rows.row()
     line = row.line
     entry = read_entry(row, first_shift, spacing) catch problem { fail Invalid.at(line, problem) }
 

@@ -25,8 +25,8 @@ pub fn read_name(cell: Str) -> Text {
 // Two spellings of one name have the same key, however they're spaced or punctuated.
 pub fn name_key(name: Str) -> Text {
   var letters = ""
-  for c in as_seen(name).chars {
-    if tells_names_apart(c) { letters.push_char(c) }
+  for c in name.chars {
+    if tells_names_apart(c) and not unicode.is_default_ignorable(c) { letters.push_char(c) }
   }
 
   // Turkish pairs I with ı and İ with i, which Unicode's default rules don't.

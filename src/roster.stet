@@ -31,12 +31,13 @@ pub fn parse(text: Str, spacing: Spacing) -> List<Member> {
   var rows = sheet.open(text, ["name", "platoon", "kelly_group"])
   spec positions = rows.positions
   var members = List<Member>(), line_of_name = Map<Text, Size>()
-  while rows.next() is some(sheet.Row { line, cells }) {
+  while rows.next() {
     invariant every member in members { line_of_name.has(name_key(member.name)) }
     invariant has_no_repeats(members) and rows.positions == positions
     invariant has_first_rows(members, file_rows)
       and rows.remaining() == file_rows[1 + members.size..]
 
+    sheet.Row { line, cells } = rows.row()
     member = read_member(cells, spacing) catch problem { fail Invalid.at(line, problem) }
     prove is_own_row(member, file_rows[1 + members.size], file_rows[0])
 
@@ -84,7 +85,7 @@ spec fn is_read_from(member: Member, name: [u8], platoon: [u8], group: [u8]) -> 
     and member.pattern.group == as_seen(text_of(group)).to_int()
 }
 
-fn read_member(cells: [Text; 3], spacing: Spacing) -> Member {
+fn read_member(cells: [Str; 3], spacing: Spacing) -> Member {
   claim if succeeds { is_read_from(result, cells[0], cells[1], cells[2]) }
   claim if succeeds { result.pattern.spacing == spacing }
 

@@ -56,7 +56,7 @@ spec fn is_first_with_too_few(found: TooFewOff, careers: [Career]) -> Bool {
     and every date in 0..found.shift { has_even_number_off(careers, date) }
 }
 
-pub fn Schedule.new(careers: [Career], spacing: Spacing) -> Schedule {
+pub fn Schedule.new(take careers: List<Career>, spacing: Spacing) -> Schedule {
   proved require every career in careers { career.history.uses_spacing(spacing) }
 
   claim succeeds

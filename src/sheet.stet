@@ -14,7 +14,7 @@ pub fn Invalid.at<P: Shown>(line: Size, problem: P) -> Invalid {
 pub fn Invalid.message(self) -> Text { "line {@line}: {@reason}" }
 
 // A row's cells, in the order in which the reader was given their columns.
-pub data Row<n> { line: Size, cells: [Text; n] }
+pub data Row<n> { line: Size, cells: [Str; n] }
 
 // Gives one row at a time, so that a file's first problem is the one that's reported.
 pub type Reader<n> {
@@ -86,20 +86,33 @@ pub fn open<n>(text: Str, columns: [Str; n]) -> Reader<n> {
   Reader { header_line: rows.line, rows, width: header.size, positions }
 }
 
-// Returns none at the end of the file.
-pub fn Reader.next(edit self) -> Row<n>? {
+// Moves to the next row. Returns false at the end of the file.
+pub fn Reader.next(edit self) -> Bool {
   spec ahead = (old self).remaining()
   claim @positions == old @positions
-  claim if succeeds { (result is none) == ahead.is_empty() }
-  claim if succeeds and result is some(row) {
-    @remaining() == ahead[1..] and every at in 0..n {
-      @positions[at] < ahead[0].size and row.cells[at].bytes == ahead[0][@positions[at]]
+  claim if succeeds { result == (ahead.size > 0) }
+  claim if succeeds and result { @is_at(ahead[0]) and @remaining() == ahead[1..] }
+
+  if not next_filled_row(edit @rows) { return false }
+  check_shape(@rows.row, @width, @rows.line)
+  true
+}
+
+pub spec fn Reader.is_at(self, cells: Cells) -> Bool {
+  @rows.row.size == @width and csv.has_same_cells([@rows.row], [cells])
+}
+
+// Returns the row that `next` moved to.
+pub fn Reader.row(self) -> Row<n> {
+  claim every cells: Cells {
+    if @is_at(cells) {
+      every at in 0..n {
+        @positions[at] < cells.size and result.cells[at].bytes == cells[@positions[at]]
+      }
     }
   }
 
-  if not next_filled_row(edit @rows) { return none }
-  check_shape(@rows.row, @width, @rows.line)
-  Row { line: @rows.line, cells: arrays.map(@positions, at => @rows.row[at]) }
+  Row { line: @rows.line, cells: arrays.map(@positions, at => @rows.row[at][..]) }
 }
 
 // Returns the columns' names. A `named_reader` would refuse a blank row that isn't as wide as this.
