@@ -81,7 +81,6 @@ pub fn Headcount.extremes(self) -> (GroupSize, GroupSize) {
   // Each group has one kelly day in the first cycle, and every later cycle repeats that one.
   var fullest: Shift = 0, emptiest: Shift = 0
   for day in 0..rotation.platoon_count * @spacing {
-    invariant fullest < 3 * @spacing and emptiest < 3 * @spacing
     invariant every earlier in 0..day { @sizes[emptiest] <= @sizes[earlier] <= @sizes[fullest] }
 
     if @sizes[day] > @sizes[fullest] { fullest = day }

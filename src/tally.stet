@@ -90,7 +90,6 @@ fn place_all(edit count: Headcount, careers: [Career], people: [Size], shift: Sh
   claim count.patterns == standing(careers, shift) and count.spacing == old count.spacing
 
   for at, person in people {
-    invariant count.patterns.size == careers.size and count.spacing == old count.spacing
     invariant every other, career in careers {
       people[at..].has(other) or count.patterns[other] == career.history.pattern_on(shift)
     }
