@@ -5,7 +5,27 @@ import ./main {
   three_members, with_roster,
 }
 
+const example_changes: Str = embed "../examples/changes.csv"
+const readme: Str = embed "../README.md"
+
 // Calendars
+
+test "README.md shows the example changes, and tables that the program prints" with scenarios {
+  with_roster(example_roster, () => {
+    scenarios.write_file("changes.csv", example_changes)
+    (plain, changed) = (run_kelly(), run_kelly("--changes changes.csv"))
+    expect plain.exit_code == 0 and changed.exit_code == 0
+
+    // Its samples are indented by four spaces.
+    shown = readme.replace("\n    ", "\n")
+    expect shown.contains(example_changes)
+    [january, march] = shown.split_text("\n\n").filter(block => block.has('|')) else {
+      panic("it has two tables")
+    }
+
+    expect plain.stdout.contains(january) and changed.stdout.contains(march)
+  })
+}
 
 test "a file with no changes adds only a line to the key, and who's on duty" with scenarios {
   with_roster(three_members, () => {
