@@ -51,8 +51,10 @@ fn main() -> u8 {
   }
 
   roster_text = io.read_text(options.roster.path()) catch e { return report(2, "{e}") }
-  changes_text = options.changes.map(file => io.read_text(file.path())) catch e {
-    return report(2, "{e}")
+  changes_text = if options.changes is some(file) {
+    some(io.read_text(file.path()) catch e { return report(2, "{e}") })
+  } else {
+    none
   }
 
   plan = Plan.new(roster_text, changes_text, options.spacing, dates) catch e {
