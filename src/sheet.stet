@@ -1,6 +1,5 @@
 // Reads a CSV table as a spreadsheet shows it: a header, and then the rows that aren't blank. The
 // roster and the changes are both read this way.
-import arrays
 import csv
 import unicode
 
@@ -112,7 +111,9 @@ pub fn Reader.row(self) -> Row<n> {
     }
   }
 
-  Row { line: @rows.line, cells: arrays.map(@positions, at => @rows.row[at][..]) }
+  var wanted: [Str; n] = [""; n]
+  for at, position in @positions { wanted[at] = @rows.row[position] }
+  Row { line: @rows.line, cells: wanted }
 }
 
 // Returns the columns' names. A `named_reader` would refuse a blank row that isn't as wide as this.
